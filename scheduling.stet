@@ -1,8 +1,9 @@
-// A kernel core that runs simulated tasks on simulated cores.
+// A kernel core that runs simulated tasks on simulated cores. It asks a policy, which is supplied
+// with each call, where to queue work and what to run, and checks every answer.
 
 pub module
 
-part tasks
+part tasks, policy, checks, handover
 
 import ./wait_line { WaitLine, max_slots }
 
@@ -20,18 +21,27 @@ pub data Options {
 }
 
 // A mistake by the kernel's caller. A call that fails has changed nothing.
-pub type Error = no_such_task(TaskId) | too_many_tasks | negative_time | out_of_time
+pub type Error =
+  | no_such_task(TaskId)
+  | wrong_policy(PolicyId)
+  | too_many_tasks
+  | negative_time
+  | out_of_time
 
 Error is Shown {
   fn text(self) -> Text {
     match self {
       :no_such_task(id) => "{id} has exited, or never existed"
+      :wrong_policy(id) => "policy {id} was supplied, but another is in charge"
       :too_many_tasks => "the kernel can't hold more than {max_slots} tasks"
       :negative_time => "a tick can't have a negative length"
       :out_of_time => "the tick would take the clock past 36,000 years"
     }
   }
 }
+
+// What policies have done wrong since the kernel was made.
+pub data Report { refusal_count: Int = 0, last_refusal: Refusal? = none }
 
 pub type Kernel {
   pub readonly options: Options,
@@ -40,10 +50,20 @@ pub type Kernel {
   // Simulated time, which starts at 0 and only passes in `tick`.
   pub readonly now: Duration = 0s,
 
+  // This is none while the built-in policy is in charge.
+  pub readonly in_charge: PolicyId? = none,
+  pub readonly report: Report = Report {},
+
   slots: List<Slot> = [],
   vacant: List<u32> = [],
   last_task_number: Int = 0,
   line: WaitLine = WaitLine(),
+  backlog: Backlog = Backlog {},
+  last_policy: PolicyId = 0,
+  last_ticket: Int = no_ticket,
+
+  // Tickets up to this number were issued to earlier policies.
+  last_void_ticket: Int = no_ticket,
 }
 
 pub fn Kernel.new(options: Options) -> Kernel {
@@ -51,58 +71,80 @@ pub fn Kernel.new(options: Options) -> Kernel {
 }
 
 // Adds a runnable task.
-pub fn Kernel.spawn(edit self) -> TaskId fails Error {
-  slot = @add_task()
-  @make_runnable(slot)
+pub fn Kernel.spawn<P: Policy>(edit self, edit installed: Installed<P>, priority: Int = 0) -> TaskId
+    fails Error {
+  @check_supplied(installed.id)
+  slot = @add_task(priority)
+  @make_runnable(slot, edit installed)
   @slots[slot].task.id
 }
 
 // Makes a blocked task runnable. It does nothing to a task that's runnable already.
-pub fn Kernel.wake(edit self, id: TaskId) fails Error {
+pub fn Kernel.wake<P: Policy>(edit self, id: TaskId, edit installed: Installed<P>) fails Error {
+  @check_supplied(installed.id)
   slot = @slot_of(id)
-  if @slots[slot].state is :blocked { @make_runnable(slot) }
+  if @slots[slot].state is :blocked { @make_runnable(slot, edit installed) }
 }
 
 // Takes a task off its core or out of its queue until it's woken.
-pub fn Kernel.block(edit self, id: TaskId) fails Error {
+pub fn Kernel.block<P: Policy>(edit self, id: TaskId, edit installed: Installed<P>) fails Error {
+  @check_supplied(installed.id)
   slot = @slot_of(id)
-  @suspend(slot)
+  @suspend(slot, edit installed)
 }
 
 // Ends a task, whatever it's doing. Its id never refers to a task again.
-pub fn Kernel.exit(edit self, id: TaskId) fails Error {
+pub fn Kernel.exit<P: Policy>(edit self, id: TaskId, edit installed: Installed<P>) fails Error {
+  @check_supplied(installed.id)
   slot = @slot_of(id)
-  @suspend(slot)
+  @suspend(slot, edit installed)
   @slots[slot].state = :exited
   @vacant.push(slot)
 }
 
 // Decides what each core runs, and then lets `length` pass. Afterward, `cores` has the tasks that
 // ran for that time.
-pub fn Kernel.tick(edit self, length: Duration) fails Error {
+pub fn Kernel.tick<P: Policy>(edit self, length: Duration, edit installed: Installed<P>)
+    fails Error {
+  @check_supplied(installed.id)
   if length < 0s { fail :negative_time }
   if length > end_of_time - @now { fail :out_of_time }
 
   // All preemptions come first, so that any core can pick any of the preempted tasks.
-  for core in 0..@cores.size { @preempt_if_due(core) }
-  for core in 0..@cores.size { @fill(core) }
+  for core in 0..@cores.size { @preempt_if_due(core, edit installed) }
+  for core in 0..@cores.size { @fill(core, edit installed) }
   @pass_time(length)
 }
 
 pub fn Kernel.waiting_count(self) -> Size { @line.size }
 
-fn Kernel.preempt_if_due(edit self, core: Size) {
+fn Kernel.preempt_if_due<P: Policy>(edit self, core: Size, edit installed: Installed<P>) {
   id = @cores[core].running else return
-  if @now - @slots[id.slot].task.since >= @options.time_slice {
+  task = @slots[id.slot].task
+  ran = @now - task.since
+  is_due = if @in_charge is none {
+    ran >= @options.time_slice
+  } else {
+    installed.policy.should_preempt(task, ran)
+  }
+
+  if is_due {
     @cores[core].running = none
-    @make_runnable(id.slot)
+    @make_runnable(id.slot, edit installed)
   }
 }
 
 // Finds a task for a core, if it's idle.
-fn Kernel.fill(edit self, core: Size) {
+fn Kernel.fill<P: Policy>(edit self, core: Size, edit installed: Installed<P>) {
   if @cores[core].running is not none { return }
-  if @line.first() is some(slot) { @start(slot, core) }
+  if @in_charge is not none {
+    choice = installed.policy.pick(core, @cores)
+    if @carry_out_choice(core, choice) is some(fault) { @refuse(core, fault, edit installed) }
+  }
+
+  // The built-in policy runs its longest waiter. It never takes one of the other policy's tasks,
+  // since that policy would be left holding a stale ticket through no fault of its own.
+  if @cores[core].running is none and @backlog.first is some(slot) { @start(slot, core) }
 }
 
 fn Kernel.pass_time(edit self, length: Duration) {

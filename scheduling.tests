@@ -1,13 +1,13 @@
-// The number of the task on each core, or 0 if it's idle.
-fn Kernel.on_cores(self) -> List<Int> { @cores.map(core => core.running?.number else 0) }
+import ./tests/puppet { Puppet, on_cores }
 
 test "the built-in policy runs the longest waiter for a time slice" {
   var kernel = Kernel(Options { core_count: 2, time_slice: 2ms })
-  first = kernel.spawn()
-  for _ in 0..2 { _ = kernel.spawn() }
+  var plain = kernel.install_built_in()
+  first = kernel.spawn(edit plain)
+  for _ in 0..2 { _ = kernel.spawn(edit plain) }
   for expected in [[1, 2], [1, 2], [3, 1], [3, 1], [2, 3]] {
-    kernel.tick(1ms)
-    expect kernel.on_cores() == expected
+    kernel.tick(1ms, edit plain)
+    expect on_cores(kernel) == expected
   }
 
   expect kernel.task(first)?.cpu_time == 4ms
@@ -16,36 +16,39 @@ test "the built-in policy runs the longest waiter for a time slice" {
 
 test "a blocked task doesn't run until it's woken, and a second wake does nothing" {
   var kernel = Kernel(Options { core_count: 2 })
-  task = kernel.spawn()
-  kernel.tick(1ms)
-  kernel.block(task)
-  kernel.tick(1ms)
-  expect kernel.status(task) == :blocked and kernel.on_cores() == [0, 0]
+  var plain = kernel.install_built_in()
+  task = kernel.spawn(edit plain)
+  kernel.tick(1ms, edit plain)
+  kernel.block(task, edit plain)
+  kernel.tick(1ms, edit plain)
+  expect kernel.status(task) == :blocked and on_cores(kernel) == [0, 0]
 
-  kernel.wake(task)
-  kernel.wake(task)
-  kernel.tick(1ms)
-  expect kernel.status(task) == :running(0) and kernel.on_cores() == [1, 0]
+  kernel.wake(task, edit plain)
+  kernel.wake(task, edit plain)
+  kernel.tick(1ms, edit plain)
+  expect kernel.status(task) == :running(0) and on_cores(kernel) == [1, 0]
 }
 
 test "an exited task's id doesn't reach the task that takes its slot" {
   var kernel = Kernel(Options { core_count: 1 })
-  gone = kernel.spawn()
-  kernel.exit(gone)
-  heir = kernel.spawn()
+  var plain = kernel.install_built_in()
+  gone = kernel.spawn(edit plain)
+  kernel.exit(gone, edit plain)
+  heir = kernel.spawn(edit plain)
   expect heir.slot == gone.slot
-  expect kernel.wake(gone) fails :no_such_task(_)
-  expect kernel.block(gone) fails :no_such_task(_)
-  expect kernel.exit(gone) fails :no_such_task(_)
+  expect kernel.wake(gone, edit plain) fails :no_such_task(_)
+  expect kernel.block(gone, edit plain) fails :no_such_task(_)
+  expect kernel.exit(gone, edit plain) fails :no_such_task(_)
   expect kernel.status(gone) == :exited and kernel.task(gone) is none
   expect kernel.status(heir) == :with_built_in
 }
 
 test "the clock neither goes back nor sticks at its end" {
   var kernel = Kernel(Options { core_count: 1 })
-  expect kernel.tick(-1us) fails :negative_time
-  kernel.tick(end_of_time - 1us)
-  expect kernel.tick(2us) fails :out_of_time
-  kernel.tick(1us)
+  var plain = kernel.install_built_in()
+  expect kernel.tick(-1us, edit plain) fails :negative_time
+  kernel.tick(end_of_time - 1us, edit plain)
+  expect kernel.tick(2us, edit plain) fails :out_of_time
+  kernel.tick(1us, edit plain)
   expect kernel.now == end_of_time
 }

@@ -13,6 +13,9 @@ TaskId is Shown {
 pub data Task {
   id: TaskId,
 
+  // This is for policies to interpret. The kernel ignores it.
+  priority: Int,
+
   // The core that it's on, or was last on. New tasks are dealt out to the cores in turn.
   core: Size,
 
@@ -23,11 +26,13 @@ pub data Task {
   cpu_time: Duration = 0s,
 }
 
-pub data Core { running: TaskId? = none }
+// `queued` counts the tasks that the policy in charge has queued on this core.
+pub data Core { running: TaskId? = none, queued: Size = 0 }
 
-pub type Status = with_built_in | running(Size) | blocked | exited
+pub type Status = with_built_in | with_policy(Ticket) | running(Size) | blocked | exited
 
-type State = waiting | running | blocked | exited
+// A waiting task has the number of its latest ticket, which may have gone stale.
+type State = waiting(Int) | running | blocked | exited
 type Slot { task: Task, state: State }
 
 // Returns none if the task has exited.
@@ -37,7 +42,11 @@ pub fn Kernel.task(self, id: TaskId) -> Task? { (try @live_slot(id)).task }
 pub fn Kernel.status(self, id: TaskId) -> Status {
   slot = @live_slot(id) else return :exited
   match slot.state {
-    :waiting => :with_built_in
+    :waiting(_) => if @ticket_for(slot) is some(ticket) {
+      :with_policy(ticket)
+    } else {
+      :with_built_in
+    }
     :running => :running(slot.task.core)
     :blocked => :blocked
     :exited => :exited
@@ -55,13 +64,13 @@ fn Kernel.slot_of(self, id: TaskId) -> u32 fails Error {
 }
 
 // Adds a blocked task, and returns its slot.
-fn Kernel.add_task(edit self) -> u32 fails Error {
+fn Kernel.add_task(edit self, priority: Int) -> u32 fails Error {
   if @vacant.is_empty() and @slots.size >= max_slots { fail :too_many_tasks }
 
   slot = @vacant.pop() else u32(@slots.size)
   core = @last_task_number % @cores.size
   @last_task_number += 1
-  task = Task { id: TaskId { slot, number: @last_task_number }, core, since: @now }
+  task = Task { id: TaskId { slot, number: @last_task_number }, priority, core, since: @now }
   if slot < @slots.size {
     @slots[slot] = Slot { task, state: :blocked }
   } else {
@@ -73,17 +82,18 @@ fn Kernel.add_task(edit self) -> u32 fails Error {
 }
 
 // Starts the wait of a task that's blocked, or has just left its core.
-fn Kernel.make_runnable(edit self, slot: u32) {
-  @slots[slot].state = :waiting
+fn Kernel.make_runnable<P: Policy>(edit self, slot: u32, edit installed: Installed<P>) {
+  @slots[slot].state = :waiting(no_ticket)
   @slots[slot].task.since = @now
   @line.push(slot)
+  if @in_charge is none { @backlog.add(slot) } else { @offer(slot, edit installed) }
 }
 
 // Moves a waiting task to an idle core.
 fn Kernel.start(edit self, slot: u32, core: Size) {
-  require @slots[slot].state is :waiting, @cores[core].running is none
+  require @slots[slot].state is :waiting(_), @cores[core].running is none
 
-  @line.remove(slot)
+  @end_wait(slot)
   edit started = @slots[slot]
   started.state = :running
   started.task.core = core
@@ -92,13 +102,27 @@ fn Kernel.start(edit self, slot: u32, core: Size) {
 }
 
 // Takes a task from whoever has it, and leaves it blocked.
-fn Kernel.suspend(edit self, slot: u32) {
+fn Kernel.suspend<P: Policy>(edit self, slot: u32, edit installed: Installed<P>) {
+  if @ticket_for(@slots[slot]) is some(ticket) {
+    installed.policy.withdraw(ticket, @slots[slot].task)
+  }
+
   match @slots[slot].state {
-    :waiting => @line.remove(slot)
+    :waiting(_) => @end_wait(slot)
     :running => @cores[@slots[slot].task.core].running = none
     :blocked | :exited => return
   }
 
   @slots[slot].state = :blocked
   @slots[slot].task.since = @now
+}
+
+fn Kernel.end_wait(edit self, slot: u32) {
+  if @ticket_for(@slots[slot]) is none {
+    @backlog.remove(slot, @line)
+  } else {
+    @cores[@slots[slot].task.core].queued -= 1
+  }
+
+  @line.remove(slot)
 }

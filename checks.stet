@@ -1,0 +1,61 @@
+// The checks on a policy's answers.
+
+part of scheduling
+
+pub type Fault =
+  // The policy placed a task on this core, which doesn't exist.
+  | no_such_core(Int)
+  // No ticket has had this number.
+  | unknown_ticket(Ticket)
+  // The number has been issued, but it isn't a good ticket for this task now.
+  | stale_ticket(Ticket)
+  // The task is queued on another core, and the policy didn't say `steal`. The ticket is still
+  // good.
+  | wrong_core(Ticket)
+
+// An answer that wasn't carried out. `core` is the one that asked what to run, or the one that a
+// misplaced task was queued on instead.
+pub data Refusal { policy: PolicyId, at: Duration, core: Size, fault: Fault }
+
+Refusal is Shown {
+  fn text(self) -> Text {
+    what = match @fault {
+      :no_such_core(core) => "placed a task on core {core}, which doesn't exist"
+      :unknown_ticket(ticket) => "chose ticket {ticket.number}, which was never issued"
+      :stale_ticket(ticket) => "chose ticket {ticket.number}, which isn't good for {ticket.task}"
+      :wrong_core(ticket) => "chose {ticket.task} for core {@core}, where it isn't queued"
+    }
+
+    "at {@at}, policy {@policy} {what}"
+  }
+}
+
+// Queues a task where the policy said to. If there's no such core, it stays on its last one.
+fn Kernel.carry_out_placement(edit self, slot: u32, core: Int) -> Fault? {
+  if not 0 <= core < @cores.size { return :no_such_core(core) }
+  @slots[slot].task.core = core
+  none
+}
+
+// Starts the task that the policy chose for an idle core, unless the choice is invalid.
+fn Kernel.carry_out_choice(edit self, core: Size, choice: Choice) -> Fault? {
+  (:run(ticket) | :steal(ticket)) = choice else return none
+  if not 1 <= ticket.number <= @last_ticket { return :unknown_ticket(ticket) }
+  if not @is_good(ticket) { return :stale_ticket(ticket) }
+
+  slot = ticket.task.slot
+  if choice is :run(_) and @slots[slot].task.core != core { return :wrong_core(ticket) }
+  @start(slot, core)
+  none
+}
+
+fn Kernel.is_good(self, ticket: Ticket) -> Bool {
+  @slots.get(ticket.task.slot) is some(slot) and @ticket_for(slot) == ticket
+}
+
+fn Kernel.refuse<P: Policy>(edit self, core: Size, fault: Fault, edit installed: Installed<P>) {
+  refusal = Refusal { policy: installed.id, at: @now, core, fault }
+  @report.refusal_count += 1
+  @report.last_refusal = refusal
+  installed.policy.refused(refusal)
+}

@@ -1,0 +1,78 @@
+// What a scheduling policy is asked, and how one is put in charge.
+
+part of scheduling
+
+// The right to run one waiting task, once. A ticket is good until its task starts, blocks or exits,
+// or its policy is replaced. Tickets are numbered from 1, and no number is used twice.
+pub data Ticket { number: Int, task: TaskId }
+
+// `run` is for a task that's queued on the core that asked, and `steal` for one on any core.
+pub type Choice = run(Ticket) | steal(Ticket) | idle
+
+// A policy only gives advice. It can't change the kernel, which checks each answer before acting.
+pub trait Policy {
+  // Begins a term in charge. The policy holds no tickets at this point.
+  start(edit self, core_count: Size)
+
+  // Says which core a runnable task should be queued on.
+  place(edit self, task: Task, cores: [Core]) -> Int
+
+  // Gives the policy the ticket for a task, which is now queued on `task.core`.
+  enqueue(edit self, ticket: Ticket, task: Task)
+
+  // Takes a ticket back, because its task has blocked or exited while it was queued.
+  withdraw(edit self, ticket: Ticket, task: Task)
+
+  // Says what an idle core should run.
+  pick(edit self, core: Size, cores: [Core]) -> Choice
+
+  // Says whether a task that has been on its core for the time `ran` should be queued again.
+  should_preempt(edit self, task: Task, ran: Duration) -> Bool
+
+  // Tells the policy that its last answer was invalid, and wasn't carried out.
+  refused(edit self, _refusal: Refusal) {}
+}
+
+// Counts a kernel's calls of `install`, from 1.
+pub type PolicyId = distinct Int
+
+// A policy that a kernel has been told about. The caller keeps it, and lends it to each call. It
+// can't be copied, since two copies would hold the same tickets.
+pub unique type Installed<P: Policy> { pub readonly id: PolicyId, pub policy: P }
+
+// Puts a policy in charge, in constant time. No running task is stopped. Every earlier ticket goes
+// stale, so the outgoing policy isn't needed again and can be dropped.
+pub fn Kernel.install<P: Policy>(edit self, take policy: P) -> Installed<P> {
+  @recall_tickets()
+  @last_policy += 1
+  @in_charge = @last_policy
+  var installed = Installed { id: @last_policy, policy }
+  installed.policy.start(@cores.size)
+  installed
+}
+
+// Puts the built-in policy in charge, as it is in a new kernel, and returns something to pass to
+// the calls that take a policy.
+pub fn Kernel.install_built_in(edit self) -> Installed<NoPolicy> {
+  installed = @install(NoPolicy {})
+  @in_charge = none
+  installed
+}
+
+// Stands in for the built-in policy, which is part of the kernel. It's never asked anything.
+pub type NoPolicy {}
+
+pub NoPolicy is Policy {
+  fn start(edit self, _core_count: Size) {}
+  fn place(edit self, task: Task, _cores: [Core]) -> Int { task.core }
+  fn enqueue(edit self, _ticket: Ticket, _task: Task) {}
+  fn withdraw(edit self, _ticket: Ticket, _task: Task) {}
+  fn pick(edit self, _core: Size, _cores: [Core]) -> Choice { :idle }
+  fn should_preempt(edit self, _task: Task, _ran: Duration) -> Bool { false }
+}
+
+// Keeps tickets from going to a policy that has been replaced. While the built-in policy is in
+// charge the supplied one isn't asked anything, so any will do.
+fn Kernel.check_supplied(self, supplied: PolicyId) fails Error {
+  if @in_charge is some(expected) and supplied != expected { fail :wrong_policy(supplied) }
+}

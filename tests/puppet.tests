@@ -1,0 +1,31 @@
+import scheduling { Choice, Core, Kernel, Policy, Refusal, Task, Ticket }
+
+// A policy that gives whatever answers a test has set, and records what it's told.
+pub data Puppet {
+  placement: Int = 0,
+  preempts: Bool = false,
+
+  // Its next picks, after which it leaves cores idle.
+  choices: List<Choice> = [],
+  tickets: List<Ticket> = [],
+  withdrawn: List<Ticket> = [],
+  refusals: List<Refusal> = [],
+}
+
+pub Puppet is Policy {
+  fn start(edit self, _core_count: Size) {}
+  fn place(edit self, _task: Task, _cores: [Core]) -> Int { @placement }
+  fn enqueue(edit self, ticket: Ticket, _task: Task) { @tickets.push(ticket) }
+  fn withdraw(edit self, ticket: Ticket, _task: Task) { @withdrawn.push(ticket) }
+  fn should_preempt(edit self, _task: Task, _ran: Duration) -> Bool { @preempts }
+  fn refused(edit self, refusal: Refusal) { @refusals.push(refusal) }
+
+  fn pick(edit self, _core: Size, _cores: [Core]) -> Choice {
+    if @choices.is_empty() { :idle } else { @choices.remove(0) }
+  }
+}
+
+// The number of the task on each core, or 0 if it's idle.
+pub fn on_cores(kernel: Kernel) -> List<Int> {
+  kernel.cores.map(core => core.running?.number else 0)
+}
