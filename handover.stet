@@ -1,8 +1,9 @@
-// Who has each waiting task.
+// Who has each waiting task, and how tasks get to a new policy.
 //
 // The policy in charge has the tasks whose tickets are good, and the built-in policy has the rest,
 // which are the backlog. So one comparison says who has a task, and voiding every ticket at once
-// moves all of them to the built-in policy.
+// moves all of them to the built-in policy. A handover then moves the backlog to the new policy a
+// batch at a time, while the built-in policy runs it on any core that would otherwise be idle.
 
 part of scheduling
 
@@ -12,6 +13,28 @@ const no_ticket = 0
 // The backlog is one unbroken stretch of the wait line. Tasks that have been handed over are ahead
 // of it, and those that became runnable since the policy was installed are behind it.
 type Backlog { first: u32? = none, size: Size = 0 }
+
+// How many tasks are still to be handed over to the policy in charge.
+pub fn Kernel.handover_left(self) -> Size {
+  if @in_charge is none { 0 } else { @backlog.size }
+}
+
+// Hands over one batch, longest waiters first. Each tick does this too, so call it only to finish a
+// handover sooner.
+pub fn Kernel.hand_over<P: Policy>(edit self, edit installed: Installed<P>) fails Error {
+  @check_supplied(installed.id)
+  @hand_over_batch(edit installed)
+}
+
+// A task keeps its place in the line and the time when it began to wait, or else frequent swaps
+// would hide starvation.
+fn Kernel.hand_over_batch<P: Policy>(edit self, edit installed: Installed<P>) {
+  for _ in 0..min(@options.batch_size, @handover_left()) {
+    slot = @backlog.first else panic("a backlog that isn't empty has a first task")
+    @backlog.remove(slot, @line)
+    @offer(slot, edit installed)
+  }
+}
 
 // Returns the ticket that the policy in charge has for a task, if it has the task.
 fn Kernel.ticket_for(self, slot: Slot) -> Ticket? {

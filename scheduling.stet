@@ -18,6 +18,9 @@ pub data Options {
 
   // How long the built-in policy lets a task run before it goes to the back of the line.
   time_slice: Span = 4ms,
+
+  // The most tasks that one call hands over to a new policy.
+  batch_size: Count = 256,
 }
 
 // A mistake by the kernel's caller. A call that fails has changed nothing.
@@ -102,13 +105,15 @@ pub fn Kernel.exit<P: Policy>(edit self, id: TaskId, edit installed: Installed<P
   @vacant.push(slot)
 }
 
-// Decides what each core runs, and then lets `length` pass. Afterward, `cores` has the tasks that
-// ran for that time.
+// Hands over a batch, decides what each core runs, and then lets `length` pass. Afterward, `cores`
+// has the tasks that ran for that time.
 pub fn Kernel.tick<P: Policy>(edit self, length: Duration, edit installed: Installed<P>)
     fails Error {
   @check_supplied(installed.id)
   if length < 0s { fail :negative_time }
   if length > end_of_time - @now { fail :out_of_time }
+
+  @hand_over_batch(edit installed)
 
   // All preemptions come first, so that any core can pick any of the preempted tasks.
   for core in 0..@cores.size { @preempt_if_due(core, edit installed) }

@@ -91,5 +91,6 @@ test "a replaced policy can't be supplied, and its tickets are no use to its suc
   expect kernel.block(ticket.task, edit outgoing) fails :wrong_policy(1)
   expect kernel.exit(ticket.task, edit outgoing) fails :wrong_policy(1)
   expect kernel.tick(1ms, edit outgoing) fails :wrong_policy(1)
+  expect kernel.hand_over(edit outgoing) fails :wrong_policy(1)
   expect choose(edit kernel, edit incoming, [:run(ticket)]) == [:stale_ticket(ticket)]
 }
