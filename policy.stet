@@ -40,9 +40,9 @@ pub type PolicyId = distinct Int
 // can't be copied, since two copies would hold the same tickets.
 pub unique type Installed<P: Policy> { pub readonly id: PolicyId, pub policy: P }
 
-// Puts a policy in charge, in constant time. No running task is stopped. Every earlier ticket goes
-// stale, so the outgoing policy isn't needed again and can be dropped. The ticks that follow hand
-// the waiting tasks over.
+// Puts a policy in charge, without visiting any task. No running task is stopped. Every earlier
+// ticket goes stale, so the outgoing policy isn't needed again and can be dropped. The ticks that
+// follow hand the waiting tasks over.
 pub fn Kernel.install<P: Policy>(edit self, take policy: P) -> Installed<P> {
   @recall_tickets()
   @last_policy += 1

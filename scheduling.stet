@@ -1,9 +1,10 @@
 // A kernel core that runs simulated tasks on simulated cores. It asks a policy, which is supplied
-// with each call, where to queue work and what to run, and checks every answer.
+// with each call, where to queue work and what to run, checks every answer, and falls back to a
+// built-in policy when a task starves.
 
 pub module
 
-part tasks, policy, checks, handover
+part tasks, policy, checks, handover, watch
 
 import ./wait_line { WaitLine, max_slots }
 
@@ -15,6 +16,9 @@ pub type Span = Duration where it >= 0s
 
 pub data Options {
   core_count: Count,
+
+  // The built-in policy takes over when a runnable task has waited longer than this.
+  wait_limit: Span,
 
   // How long the built-in policy lets a task run before it goes to the back of the line.
   time_slice: Span = 4ms,
@@ -44,7 +48,11 @@ Error is Shown {
 }
 
 // What policies have done wrong since the kernel was made.
-pub data Report { refusal_count: Int = 0, last_refusal: Refusal? = none }
+pub data Report {
+  refusal_count: Int = 0,
+  last_refusal: Refusal? = none,
+  last_fallback: Starvation? = none,
+}
 
 pub type Kernel {
   pub readonly options: Options,
@@ -106,9 +114,13 @@ pub fn Kernel.exit<P: Policy>(edit self, id: TaskId, edit installed: Installed<P
 }
 
 // Hands over a batch, decides what each core runs, and then lets `length` pass. Afterward, `cores`
-// has the tasks that ran for that time.
-pub fn Kernel.tick<P: Policy>(edit self, length: Duration, edit installed: Installed<P>)
-    fails Error {
+// has the tasks that ran for that time. If a task has now waited past the limit, the built-in
+// policy takes over, and the result names that task.
+pub fn Kernel.tick<P: Policy>(
+  edit self,
+  length: Duration,
+  edit installed: Installed<P>,
+) -> ignorable Starvation? fails Error {
   @check_supplied(installed.id)
   if length < 0s { fail :negative_time }
   if length > end_of_time - @now { fail :out_of_time }
@@ -119,6 +131,7 @@ pub fn Kernel.tick<P: Policy>(edit self, length: Duration, edit installed: Insta
   for core in 0..@cores.size { @preempt_if_due(core, edit installed) }
   for core in 0..@cores.size { @fill(core, edit installed) }
   @pass_time(length)
+  @watch()
 }
 
 pub fn Kernel.waiting_count(self) -> Size { @line.size }

@@ -1,7 +1,7 @@
 import ./tests/puppet { Puppet, on_cores }
 
 test "the built-in policy runs the longest waiter for a time slice" {
-  var kernel = Kernel(Options { core_count: 2, time_slice: 2ms })
+  var kernel = Kernel(Options { core_count: 2, wait_limit: 1s, time_slice: 2ms })
   var plain = kernel.install_built_in()
   first = kernel.spawn(edit plain)
   for _ in 0..2 { _ = kernel.spawn(edit plain) }
@@ -15,7 +15,7 @@ test "the built-in policy runs the longest waiter for a time slice" {
 }
 
 test "a blocked task doesn't run until it's woken, and a second wake does nothing" {
-  var kernel = Kernel(Options { core_count: 2 })
+  var kernel = Kernel(Options { core_count: 2, wait_limit: 1s })
   var plain = kernel.install_built_in()
   task = kernel.spawn(edit plain)
   kernel.tick(1ms, edit plain)
@@ -30,7 +30,7 @@ test "a blocked task doesn't run until it's woken, and a second wake does nothin
 }
 
 test "an exited task's id doesn't reach the task that takes its slot" {
-  var kernel = Kernel(Options { core_count: 1 })
+  var kernel = Kernel(Options { core_count: 1, wait_limit: 1s })
   var plain = kernel.install_built_in()
   gone = kernel.spawn(edit plain)
   kernel.exit(gone, edit plain)
@@ -44,7 +44,7 @@ test "an exited task's id doesn't reach the task that takes its slot" {
 }
 
 test "the clock neither goes back nor sticks at its end" {
-  var kernel = Kernel(Options { core_count: 1 })
+  var kernel = Kernel(Options { core_count: 1, wait_limit: 1s })
   var plain = kernel.install_built_in()
   expect kernel.tick(-1us, edit plain) fails :negative_time
   kernel.tick(end_of_time - 1us, edit plain)

@@ -3,7 +3,7 @@ import ./puppet { Puppet, on_cores }
 
 // Two cores, with tasks 1 and 2 queued on core 0.
 fn two_queued() -> (Kernel, Installed<Puppet>) {
-  var kernel = Kernel(Options { core_count: 2 })
+  var kernel = Kernel(Options { core_count: 2, wait_limit: 1s })
   var puppet = kernel.install(Puppet {})
   for _ in 0..2 { _ = kernel.spawn(edit puppet) }
   (kernel, puppet)

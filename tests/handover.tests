@@ -3,7 +3,7 @@ import ./puppet { Puppet, on_cores }
 
 // One core, with task 1 running and tasks 2 to 7 waiting since 0s. The time is 1ms.
 fn busy_kernel() -> (Kernel, List<TaskId>) {
-  var kernel = Kernel(Options { core_count: 1, batch_size: 2 })
+  var kernel = Kernel(Options { core_count: 1, wait_limit: 1s, batch_size: 2 })
   var outgoing = kernel.install(Puppet {}), tasks = List<TaskId>()
   for _ in 0..7 { tasks.push(kernel.spawn(edit outgoing)) }
   outgoing.policy.choices = [:run(outgoing.policy.tickets[0])]

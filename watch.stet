@@ -1,0 +1,48 @@
+// The starvation watch.
+
+part of scheduling
+
+// A task that has waited past the limit. If several have, it's the one that has waited longest.
+pub data Starvation {
+  task: TaskId,
+  waited: Duration,
+  at: Duration,
+
+  // The policy that was thrown out, or none if the built-in policy was in charge already.
+  replaced: PolicyId?,
+
+  // That policy's ticket for the task, or none if the task was never handed over to it.
+  ticket: Ticket?,
+}
+
+Starvation is Shown {
+  fn text(self) -> Text {
+    found = "at {@at}, {@task} had waited {@waited}"
+    policy = @replaced else return "{found} under the built-in policy"
+    "{found}, so the built-in policy took over from policy {policy}"
+  }
+}
+
+// Falls back to the built-in policy if a task has waited past the limit. That looks at one task,
+// however many are waiting, and needs no help from the policy at fault.
+fn Kernel.watch(edit self) -> Starvation? {
+  longest = @slots[try @line.first()]
+  waited = @now - longest.task.since
+  if waited <= @options.wait_limit { return none }
+
+  starvation = Starvation {
+    task: longest.task.id,
+    waited,
+    at: @now,
+    replaced: @in_charge,
+    ticket: @ticket_for(longest),
+  }
+
+  if @in_charge is not none {
+    @recall_tickets()
+    @in_charge = none
+    @report.last_fallback = starvation
+  }
+
+  starvation
+}
