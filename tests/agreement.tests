@@ -1,0 +1,151 @@
+// Runs the kernel beside the plain one, under a policy whose answers are often wrong.
+import random
+import scheduling { Choice, Installed, Kernel, Options, TaskId, Ticket }
+import ./plain { PlainKernel }
+import ./puppet { Puppet }
+
+type Action = spawn | wake | block | exit | tick | hand_over | swap | restore_built_in | aim
+
+// An action is as likely as the number of times that it's listed.
+const actions: List<Action> = [
+  :spawn,
+  :spawn,
+  :spawn,
+  :wake,
+  :wake,
+  :wake,
+  :block,
+  :block,
+  :exit,
+  :tick,
+  :tick,
+  :tick,
+  :tick,
+  :hand_over,
+  :swap,
+  :swap,
+  :restore_built_in,
+  :aim,
+  :aim,
+]
+
+type Pair { kernel: Kernel, puppet: Installed<Puppet>, plain: PlainKernel, rng: random.Rng }
+
+test "the kernel agrees with the plain one, and every runnable task has one owner" (seed: Int) {
+  var rng = random.new(seed)
+  options = Options {
+    core_count: 1 + rng.below(3),
+    wait_limit: rng.below(40) * 1ms,
+    time_slice: rng.below(4) * 1ms,
+    batch_size: 1 + rng.below(3),
+  }
+
+  var kernel = Kernel(options)
+  puppet = kernel.install(Puppet {})
+  var pair = Pair { kernel, puppet, plain: PlainKernel { options, in_charge: 1 }, rng }
+  for _ in 0..150 {
+    pair.act(actions[pair.rng.below(actions.size)])
+    pair.expect_agreement()
+    expect_one_owner(pair.kernel, pair.plain.tasks.map(task => task.id))
+  }
+}
+
+fn Pair.act(edit self, action: Action) {
+  match action {
+    :spawn => @plain.spawn(@kernel.spawn(edit @puppet))
+    :wake => if @live_task() is some(id) {
+      @kernel.wake(id, edit @puppet)
+      @plain.wake(id)
+    }
+    :block => if @live_task() is some(id) {
+      @kernel.block(id, edit @puppet)
+      @plain.block(id)
+    }
+    :exit => if @live_task() is some(id) {
+      @kernel.exit(id, edit @puppet)
+      @plain.exit(id)
+    }
+    :tick => @tick()
+    :hand_over => {
+      @kernel.hand_over(edit @puppet)
+      @plain.hand_over()
+    }
+
+    // The new puppet keeps the old one's records, so that they cover the whole run.
+    :swap => {
+      @puppet = @kernel.install(@puppet.policy)
+      @plain.put_in_charge(@puppet.id)
+    }
+    :restore_built_in => {
+      _ = @kernel.install_built_in()
+      @plain.put_in_charge(none)
+    }
+    :aim => {
+      @plain.placement = @rng.below(@plain.options.core_count + 2) - 1
+      @puppet.policy.placement = @plain.placement
+    }
+  }
+}
+
+fn Pair.live_task(edit self) -> TaskId? {
+  live = @plain.tasks.filter(task => task.status != :exited)
+  @rng.choice(live)?.id
+}
+
+// The plain kernel goes first, and the puppet then repeats the choices that were made for it.
+fn Pair.tick(edit self) {
+  length = @rng.below(4) * 1ms
+  @puppet.policy.preempts = @rng.below(2) == 0
+  expected = @plain.tick(length, @puppet.policy.preempts, (plain, _) => {
+    choice = any_choice(plain, edit @rng)
+    @puppet.policy.choices.push(choice)
+    choice
+  })
+
+  expect @kernel.tick(length, edit @puppet) == expected
+  expect @puppet.policy.choices == []
+}
+
+fn any_choice(plain: PlainKernel, edit rng: random.Rng) -> Choice {
+  tickets = if rng.below(4) == 0 { plain.issued } else { plain.good_tickets() }
+  ticket = rng.choice(tickets) else return :idle
+  match rng.below(8) {
+    0 => :idle
+    1 => :steal(Ticket { ..ticket, number: rng.below(plain.issued.size + 2) })
+    2 => :steal(Ticket { ..ticket, task: plain.tasks[rng.below(plain.tasks.size)].id })
+    3 | 4 => :steal(ticket)
+    else => :run(ticket)
+  }
+}
+
+fn Pair.expect_agreement(self) {
+  expect @kernel.now == @plain.now and @kernel.in_charge == @plain.in_charge
+  for task in @plain.tasks {
+    expect @kernel.status(task.id) == task.status
+    if @kernel.task(task.id) is some(real) {
+      expect (real.core, real.since, real.cpu_time) == (task.core, task.since, task.cpu_time)
+    }
+  }
+
+  expect @puppet.policy.tickets == @plain.issued and @puppet.policy.withdrawn == @plain.withdrawn
+  expect @puppet.policy.refusals.map(refusal => refusal.fault) == @plain.faults
+  expect @kernel.report.refusal_count == @plain.faults.size
+  expect @kernel.report.last_fallback == @plain.last_fallback
+}
+
+// Checks the tasks' account of who has them against the cores' and the counts, with no model.
+fn expect_one_owner(kernel: Kernel, ids: [TaskId]) {
+  statuses = ids.map(id => kernel.status(id))
+  for index, core in kernel.cores {
+    on_core = ids.filter(id => kernel.status(id) == :running(index))
+    expect on_core.size <= 1 and on_core.first() == core.running
+    expect core.queued
+      == ids.count(id => kernel.status(id) is :with_policy(_) and kernel.task(id)?.core == index)
+  }
+
+  with_built_in = statuses.count(status => status == :with_built_in)
+  with_policy = statuses.count(status => status is :with_policy(_))
+  expect kernel.waiting_count() == with_built_in + with_policy
+  expect kernel.handover_left() == if kernel.in_charge is none { 0 } else { with_built_in }
+  expect kernel.in_charge is not none or with_policy == 0
+}

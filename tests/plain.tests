@@ -1,0 +1,159 @@
+// A slow and obvious kernel, which keeps each task's owner in one list and searches it for
+// everything. It shares only data types with the package. Its caller gives the policy's answers.
+import scheduling { Choice, Fault, Options, Starvation, Status, TaskId, Ticket, PolicyId }
+
+pub data PlainTask {
+  id: TaskId,
+  status: Status,
+  core: Int,
+  since: Duration,
+  cpu_time: Duration = 0s,
+}
+
+pub data PlainKernel {
+  options: Options,
+  now: Duration = 0s,
+  in_charge: PolicyId? = none,
+
+  // A task moves to the end when it becomes runnable, so those that wait are in order.
+  tasks: List<PlainTask> = [],
+  issued: List<Ticket> = [],
+  withdrawn: List<Ticket> = [],
+  faults: List<Fault> = [],
+  last_fallback: Starvation? = none,
+
+  // The policy's answer to where a task should go.
+  placement: Int = 0,
+}
+
+pub fn PlainTask.is_waiting(self) -> Bool { @status is :with_built_in | :with_policy(_) }
+
+fn PlainKernel.task(self, id: TaskId) -> edit PlainTask {
+  @tasks.first_where(task => task.id == id) else panic("the task was spawned")
+}
+
+pub fn PlainKernel.running_on(self, core: Size) -> TaskId? {
+  @tasks.first_where(task => task.status == :running(core))?.id
+}
+
+pub fn PlainKernel.good_tickets(self) -> List<Ticket> {
+  @tasks.filter_map(task => if task.status is :with_policy(ticket) { ticket } else { none })
+}
+
+pub fn PlainKernel.put_in_charge(edit self, policy: PolicyId?) {
+  @in_charge = policy
+  for edit task in @tasks {
+    if task.is_waiting() { task.status = :with_built_in }
+  }
+}
+
+pub fn PlainKernel.spawn(edit self, id: TaskId) {
+  @tasks.push(PlainTask {
+    id,
+    status: :blocked,
+    core: @tasks.size % @options.core_count,
+    since: @now,
+  })
+
+  @wake(id)
+}
+
+pub fn PlainKernel.wake(edit self, id: TaskId) {
+  if @task(id).status != :blocked { return }
+  woken = PlainTask { ..@task(id), status: :with_built_in, since: @now }
+  @tasks.retain(task => task.id != id)
+  @tasks.push(woken)
+  if @in_charge is not none { @give_to_policy(id) }
+}
+
+pub fn PlainKernel.block(edit self, id: TaskId) {
+  if @task(id).status == :blocked { return }
+  if @task(id).status is :with_policy(ticket) { @withdrawn.push(ticket) }
+  @task(id).status = :blocked
+  @task(id).since = @now
+}
+
+pub fn PlainKernel.exit(edit self, id: TaskId) {
+  @block(id)
+  @task(id).status = :exited
+}
+
+fn PlainKernel.give_to_policy(edit self, id: TaskId) {
+  if 0 <= @placement < @options.core_count {
+    @task(id).core = @placement
+  } else {
+    @faults.push(:no_such_core(@placement))
+  }
+
+  ticket = Ticket { number: @issued.size + 1, task: id }
+  @issued.push(ticket)
+  @task(id).status = :with_policy(ticket)
+}
+
+pub fn PlainKernel.hand_over(edit self) {
+  if @in_charge is none { return }
+  left = @tasks.filter(task => task.status == :with_built_in)
+  for task in left.first_items(@options.batch_size) { @give_to_policy(task.id) }
+}
+
+// `choose` is asked about each idle core, while a policy is in charge.
+pub fn PlainKernel.tick(
+  edit self,
+  length: Duration,
+  preempts: Bool,
+  choose: fn(PlainKernel, Size) -> Choice,
+) -> Starvation? {
+  @hand_over()
+  for core in 0..@options.core_count {
+    id = @running_on(core) else continue
+    if (if @in_charge is none { @now >= @task(id).since + @options.time_slice } else { preempts }) {
+      @block(id)
+      @wake(id)
+    }
+  }
+
+  for core in 0..@options.core_count {
+    if @running_on(core) is not none { continue }
+    chosen = if @in_charge is none { none } else { @accept(core, choose(self, core)) }
+    id = chosen else @tasks.first_where(task => task.status == :with_built_in)?.id else continue
+    @task(id) = PlainTask { ..@task(id), status: :running(core), core, since: @now }
+  }
+
+  @now += length
+  for edit task in @tasks {
+    if task.status is :running(_) { task.cpu_time += length }
+  }
+
+  @watch()
+}
+
+fn PlainKernel.accept(edit self, core: Size, choice: Choice) -> TaskId? {
+  (:run(ticket) | :steal(ticket)) = choice else return none
+  if not @issued.any(issued => issued.number == ticket.number) {
+    @faults.push(:unknown_ticket(ticket))
+  } else if not @good_tickets().has(ticket) {
+    @faults.push(:stale_ticket(ticket))
+  } else if choice == :run(ticket) and @task(ticket.task).core != core {
+    @faults.push(:wrong_core(ticket))
+  } else {
+    return ticket.task
+  }
+
+  none
+}
+
+fn PlainKernel.watch(edit self) -> Starvation? {
+  overdue = @tasks.filter(task => task.is_waiting() and task.since + @options.wait_limit < @now)
+  worst = try overdue.min_by(task => task.since)
+  starvation = Starvation {
+    task: worst.id,
+    waited: @now - worst.since,
+    at: @now,
+    replaced: @in_charge,
+    ticket: if worst.status is :with_policy(ticket) { ticket } else { none },
+  }
+
+  if @in_charge is not none { @last_fallback = starvation }
+  @put_in_charge(none)
+  starvation
+}
