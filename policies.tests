@@ -1,0 +1,62 @@
+import random
+import ./scheduling { Installed, Kernel, Options, TaskId }
+import ./tests/puppet { on_cores }
+
+test "round robin shares the cores evenly, and isn't thrown out during a handover" {
+  var kernel = Kernel(Options { core_count: 4, wait_limit: 12ms, batch_size: 4 })
+  var plain = kernel.install_built_in(), tasks = List<TaskId>()
+  for _ in 0..40 { tasks.push(kernel.spawn(edit plain)) }
+
+  var round_robin = kernel.install(RoundRobin(1ms))
+  for _ in 0..200 { expect kernel.tick(1ms, edit round_robin) is none }
+  expect tasks.all(id => kernel.task(id) is some(task) and 19ms <= task.cpu_time <= 21ms)
+}
+
+test "strict priority starves a task, which runs once the built-in policy has taken over" {
+  var kernel = Kernel(Options { core_count: 1, wait_limit: 5ms, time_slice: 1ms })
+  var strict = kernel.install(StrictPriority(1ms))
+  starved = kernel.spawn(edit strict, priority: Int.max_value())
+  for _ in 0..2 { _ = kernel.spawn(edit strict, priority: Int.min_value()) }
+  for expected in [2, 3, 2, 3, 2, 3] {
+    kernel.tick(1ms, edit strict)
+    expect on_cores(kernel) == [expected]
+  }
+
+  expect kernel.report.last_fallback?.task == starved
+  kernel.tick(1ms, edit strict)
+  expect kernel.status(starved) == :running(0)
+}
+
+test "neither policy makes an invalid choice, or idles a core while a task waits" (seed: Int) {
+  var rng = random.new(seed), tasks = List<TaskId>()
+  var kernel = Kernel(Options { core_count: 3, wait_limit: 1h, batch_size: 2 })
+  var round_robin = kernel.install(RoundRobin(2ms))
+  churn(edit kernel, edit round_robin, edit tasks, edit rng)
+  var strict = kernel.install(StrictPriority(2ms))
+  churn(edit kernel, edit strict, edit tasks, edit rng)
+
+  // These still hold the tickets from their first terms.
+  round_robin = kernel.install(round_robin.policy)
+  churn(edit kernel, edit round_robin, edit tasks, edit rng)
+  strict = kernel.install(strict.policy)
+  churn(edit kernel, edit strict, edit tasks, edit rng)
+  expect kernel.report.refusal_count == 0
+}
+
+fn churn<P: Policy>(
+  edit kernel: Kernel,
+  edit policy: Installed<P>,
+  edit tasks: List<TaskId>,
+  edit rng: random.Rng,
+) {
+  for _ in 0..30 {
+    if rng.below(4) == 0 {
+      tasks.push(kernel.spawn(edit policy, priority: rng.below(3)))
+    }
+
+    if rng.choice(tasks) is some(task) { kernel.block(task, edit policy) }
+    if rng.choice(tasks) is some(task) { kernel.wake(task, edit policy) }
+    kernel.tick(1ms, edit policy)
+    expect kernel.waiting_count() == 0 or not on_cores(kernel).has(0)
+  }
+}
