@@ -32,6 +32,10 @@ Refusal is Shown {
 
 // Queues a task where the policy said to. If there's no such core, it stays on its last one.
 fn Kernel.carry_out_placement(edit self, slot: u32, core: Int) -> Fault? {
+  require @slots[slot].state is :waiting(_)
+  claim (result is none) == (0 <= core < old @cores.size)
+  claim if result is none { @slots[slot].task.core == core } else { identical(self, old self) }
+
   if not 0 <= core < @cores.size { return :no_such_core(core) }
   @slots[slot].task.core = core
   none
@@ -39,6 +43,17 @@ fn Kernel.carry_out_placement(edit self, slot: u32, core: Int) -> Fault? {
 
 // Starts the task that the policy chose for an idle core, unless the choice is invalid.
 fn Kernel.carry_out_choice(edit self, core: Size, choice: Choice) -> Fault? {
+  claim (result is none) == (old self).is_valid_choice(core, choice)
+  claim if result is not none or choice is :idle { identical(self, old self) }
+  claim if result is none and choice is :run(ticket) | :steal(ticket) {
+    @status(ticket.task) == :running(core)
+  }
+
+  // Whatever the policy says, it can't start a task that's running, blocked, gone or not its own.
+  claim every id: TaskId {
+    @status(id) == (old self).status(id) or (old self).status(id) is :with_policy(_)
+  }
+
   (:run(ticket) | :steal(ticket)) = choice else return none
   if not 1 <= ticket.number <= @last_ticket { return :unknown_ticket(ticket) }
   if not @is_good(ticket) { return :stale_ticket(ticket) }
@@ -58,4 +73,20 @@ fn Kernel.refuse<P: Policy>(edit self, core: Size, fault: Fault, edit installed:
   @report.refusal_count += 1
   @report.last_refusal = refusal
   installed.policy.refused(refusal)
+}
+
+spec fn Kernel.is_valid_choice(self, core: Size, choice: Choice) -> Bool {
+  match choice {
+    :idle => true
+    :steal(ticket) => @is_current(ticket)
+    :run(ticket) => @is_current(ticket) and @slots[ticket.task.slot].task.core == core
+  }
+}
+
+// Whether the ticket was issued since the last swap, and its task is still waiting under it.
+spec fn Kernel.is_current(self, ticket: Ticket) -> Bool {
+  @last_void_ticket < ticket.number <= @last_ticket
+    and @slots.get(ticket.task.slot) is some(slot)
+    and slot.task.id == ticket.task
+    and slot.state == :waiting(ticket.number)
 }

@@ -51,6 +51,8 @@ fn Kernel.recall_tickets(edit self) {
 
 // Gives the policy in charge a waiting task that isn't in the backlog.
 fn Kernel.offer<P: Policy>(edit self, slot: u32, edit installed: Installed<P>) {
+  require @in_charge is not none, @slots[slot].state is :waiting(_)
+
   wanted = installed.policy.place(@slots[slot].task, @cores)
   if @carry_out_placement(slot, wanted) is some(fault) {
     @refuse(@slots[slot].task.core, fault, edit installed)

@@ -59,7 +59,7 @@ pub type Kernel {
   pub readonly cores: List<Core>,
 
   // Simulated time, which starts at 0 and only passes in `tick`.
-  pub readonly now: Duration = 0s,
+  pub readonly now: Span = 0s,
 
   // This is none while the built-in policy is in charge.
   pub readonly in_charge: PolicyId? = none,
@@ -76,6 +76,32 @@ pub type Kernel {
   // Tickets up to this number were issued to earlier policies.
   last_void_ticket: Int = no_ticket,
 }
+  // A task's state names its one owner, and the cores agree with it.
+  claim every slot in @slots {
+    if slot.state is :running {
+      @cores.get(slot.task.core) is some(core) and core.running == slot.task.id
+    }
+  }
+  claim every index, core in @cores {
+    if core.running is some(id) {
+      @slots.get(id.slot) is some(slot)
+        and slot.state is :running
+        and slot.task.id == id
+        and slot.task.core == index
+    }
+  }
+  claim every index, slot in @slots { slot.task.id.slot == index }
+  // A new task never overwrites a live one.
+  claim every index in @vacant { @slots.get(index) is some(slot) and slot.state is :exited }
+  claim every j in 0..@vacant.size {
+    every i in 0..j { @vacant[i] != @vacant[j] }
+  }
+  // No task has a ticket that's still to be issued, or a good one when no policy is in charge.
+  claim no_ticket <= @last_void_ticket <= @last_ticket
+  claim every slot in @slots {
+    if slot.state is :waiting(number) { number <= @last_ticket }
+  }
+  claim if @in_charge is none { @last_void_ticket == @last_ticket }
 
 pub fn Kernel.new(options: Options) -> Kernel {
   Kernel { options, cores: List.filled(options.core_count, Core {}) }
@@ -147,7 +173,7 @@ fn Kernel.preempt_if_due<P: Policy>(edit self, core: Size, edit installed: Insta
   }
 
   if is_due {
-    @cores[core].running = none
+    @suspend(id.slot, edit installed)
     @make_runnable(id.slot, edit installed)
   }
 }

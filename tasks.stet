@@ -20,7 +20,7 @@ pub data Task {
   core: Size,
 
   // When it began to wait, to run or to be blocked.
-  since: Duration,
+  since: Span,
 
   // How long it has run in all.
   cpu_time: Duration = 0s,
@@ -81,8 +81,10 @@ fn Kernel.add_task(edit self, priority: Int) -> u32 fails Error {
   slot
 }
 
-// Starts the wait of a task that's blocked, or has just left its core.
+// Starts the wait of a blocked task.
 fn Kernel.make_runnable<P: Policy>(edit self, slot: u32, edit installed: Installed<P>) {
+  require @slots[slot].state is :blocked
+
   @slots[slot].state = :waiting(no_ticket)
   @slots[slot].task.since = @now
   @line.push(slot)

@@ -1,0 +1,57 @@
+// This file is only here for its proofs, and the package's users can't import it.
+//
+// A generic function is proved for the types that it's given, so this gives the kernel a policy
+// whose answers could be anything.
+import ./scheduling { Choice, Core, Installed, Kernel, Policy, Task, TaskId, Ticket }
+
+pub data Arbitrary { placements: List<Int>, choices: List<Choice>, preemptions: List<Bool> }
+
+pub Arbitrary is Policy {
+  fn start(edit self, _core_count: Size) {}
+  fn place(edit self, _task: Task, _cores: [Core]) -> Int { @placements.pop() else 0 }
+  fn enqueue(edit self, _ticket: Ticket, _task: Task) {}
+  fn withdraw(edit self, _ticket: Ticket, _task: Task) {}
+  fn pick(edit self, _core: Size, _cores: [Core]) -> Choice { @choices.pop() else :idle }
+  fn should_preempt(edit self, _task: Task, _ran: Duration) -> Bool {
+    @preemptions.pop() else false
+  }
+}
+
+pub type Call =
+  | spawn(Int)
+  | wake(TaskId)
+  | block(TaskId)
+  | exit(TaskId)
+  | tick(Duration)
+  | hand_over
+
+// Has every call proved to keep the claims on Kernel.
+pub fn make_call(edit kernel: Kernel, call: Call, edit policy: Installed<Arbitrary>) {
+  match call {
+    :spawn(priority) => _ = kernel.spawn(edit policy, priority)
+    :wake(id) => kernel.wake(id, edit policy)
+    :block(id) => kernel.block(id, edit policy)
+    :exit(id) => kernel.exit(id, edit policy)
+    :tick(length) => kernel.tick(length, edit policy)
+    :hand_over => kernel.hand_over(edit policy)
+  }
+}
+
+// A swap makes every ticket stale, and changes nothing else about any task.
+pub fn swap_policy(edit kernel: Kernel, take policy: Arbitrary) -> Installed<Arbitrary> {
+  claim every id: TaskId {
+    before = (old kernel).status(id)
+    kernel.status(id) == if before is :with_policy(_) { :with_built_in } else { before }
+  }
+
+  claim every id: TaskId { kernel.task(id) == (old kernel).task(id) }
+
+  kernel.install(policy)
+}
+
+// The harm that the claims on Kernel rule out, in terms of what a caller can see.
+pub proof fn no_task_has_two_owners(kernel: Kernel, id: TaskId, core: Size) {
+  require core < kernel.cores.size
+  claim (kernel.cores[core].running == id) == (kernel.status(id) == :running(core))
+  claim if kernel.status(id) is :with_policy(_) { kernel.in_charge is not none }
+}
