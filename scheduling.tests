@@ -1,4 +1,4 @@
-import ./tests/puppet { Puppet, on_cores }
+import ./tests/puppet { on_cores }
 
 test "the built-in policy runs the longest waiter for a time slice" {
   var kernel = Kernel(Options { core_count: 2, wait_limit: 1s, time_slice: 2ms })
@@ -51,4 +51,19 @@ test "the clock neither goes back nor sticks at its end" {
   expect kernel.tick(2us, edit plain) fails :out_of_time
   kernel.tick(1us, edit plain)
   expect kernel.now == end_of_time
+}
+
+test "errors and refusals say what went wrong" {
+  task = TaskId { slot: 0, number: 7 }
+  ticket = Ticket { number: 3, task }
+  expect "{Error.no_such_task(task)}" == "task 7 has exited, or never existed"
+  expect "{Error.wrong_policy(2)}" == "policy 2 was supplied, but another is in charge"
+
+  (fault, text) = each(
+    (Fault.no_such_core(9), "placed a task on core 9, which doesn't exist"),
+    (Fault.unknown_ticket(ticket), "chose ticket 3, which was never issued"),
+    (Fault.wrong_core(ticket), "chose task 7 for core 1, where it isn't queued"),
+  )
+
+  expect "{Refusal { policy: 2, at: 5ms, core: 1, fault }}" == "at 5ms, policy 2 {text}"
 }
