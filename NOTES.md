@@ -19,3 +19,20 @@
 5. Tasks keep running during a swap: it stops no running task, and no core idles while a task is
    still to be handed over.
 6. Pauses stay short: no call hands over more than one batch, however many tasks are waiting.
+
+## Other rules
+- Time passes only in `tick`, and the watch looks at the end of each, so starvation is noticed up to
+  one tick late. A wait of exactly the limit is allowed.
+- A wait begins when a task is spawned, woken or preempted. Waking a runnable task or blocking a
+  blocked one does nothing.
+- If several tasks are overdue, the report names the one that became runnable first.
+- `tick` returns an overdue task each time that there is one, even under the built-in policy. Only a
+  tick that throws a policy out changes `report.last_fallback`.
+- A fallback stops no running task. The starved task gets the first core whose task has run for the
+  built-in time slice, or that's otherwise free.
+- After a refused choice the core is idle for that tick, unless a task is still to be handed over.
+- A task that's placed on a core that doesn't exist is queued on the core that it last had.
+- A task that becomes runnable during a handover goes straight to the new policy. One that was
+  already waiting isn't seen by that policy until its batch comes, whatever its priority.
+- Supplying a replaced policy while another is in charge fails, and changes nothing.
+- A kernel can't tell its own task ids and installed policies from another kernel's.
