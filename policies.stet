@@ -4,45 +4,39 @@ pub module
 
 import sorted { SortedMap }
 import ./scheduling { Choice, Core, Policy, Task, Ticket }
+import ./ticket_queue { TicketQueue, Turn }
 
 // Gives each core a queue, whose tasks take turns. A core with an empty queue steals from the
 // longest one.
-pub type RoundRobin {
-  time_slice: Duration,
-  queues: List<SortedMap<Turn, Ticket>> = [],
-  next_core: Size = 0,
-}
-
-// Tasks are ordered by when they began to wait, and not by ticket alone, because a handover can
-// bring an old task after a new one.
-type Turn = (Duration, Int)
+pub type RoundRobin { time_slice: Duration, queues: List<TicketQueue> = [], next_core: Size = 0 }
 
 pub fn RoundRobin.new(time_slice: Duration) -> RoundRobin { RoundRobin { time_slice } }
 
 pub RoundRobin is Policy {
   fn start(edit self, core_count: Size) {
-    @queues = List.filled_by(core_count, _ => SortedMap<Turn, Ticket>())
+    @queues = List.filled_by(core_count, _ => TicketQueue())
     @next_core = 0
   }
 
   // Comparing the task's own core with just one other balances the queues without a search.
   fn place(edit self, task: Task, cores: [Core]) -> Int {
-    @next_core = (@next_core + 1) % cores.size
-    if cores[@next_core].queued < cores[task.core].queued { @next_core } else { task.core }
+    other = if @next_core + 1 < cores.size { @next_core + 1 } else { (@next_core + 1) % cores.size }
+    @next_core = other
+
+    // A branch here would often be mispredicted.
+    task.core + (other - task.core) * Int(cores[other].queued < cores[task.core].queued)
   }
 
-  fn enqueue(edit self, ticket: Ticket, task: Task) {
-    _ = @queues[task.core].put((task.since, ticket.number), ticket)
-  }
+  fn enqueue(edit self, ticket: Ticket, task: Task) { @queues[task.core].add(ticket, task.since) }
 
   fn withdraw(edit self, ticket: Ticket, task: Task) {
-    _ = @queues[task.core].remove((task.since, ticket.number))
+    @queues[task.core].remove(ticket.number, task.since)
   }
 
   fn pick(edit self, core: Size, cores: [Core]) -> Choice {
-    if @queues[core].pop_first() is some(entry) { return :run(entry.value) }
+    if @queues[core].pop() is some(ticket) { return :run(ticket) }
     busiest = cores.find_max_by(other => other.queued) else panic("a kernel has a core")
-    if @queues[busiest].pop_first() is some(entry) { :steal(entry.value) } else { :idle }
+    if @queues[busiest].pop() is some(ticket) { :steal(ticket) } else { :idle }
   }
 
   fn should_preempt(edit self, _task: Task, ran: Duration) -> Bool { ran >= @time_slice }
@@ -61,11 +55,11 @@ pub StrictPriority is Policy {
   fn place(edit self, task: Task, _cores: [Core]) -> Int { task.core }
 
   fn enqueue(edit self, ticket: Ticket, task: Task) {
-    _ = @queue.put((task.priority, (task.since, ticket.number)), ticket)
+    _ = @queue.put((task.priority, (task.since.micros(), ticket.number)), ticket)
   }
 
   fn withdraw(edit self, ticket: Ticket, task: Task) {
-    _ = @queue.remove((task.priority, (task.since, ticket.number)))
+    _ = @queue.remove((task.priority, (task.since.micros(), ticket.number)))
   }
 
   fn pick(edit self, _core: Size, _cores: [Core]) -> Choice {

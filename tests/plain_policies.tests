@@ -1,0 +1,76 @@
+// The supplied policies in their plain form, with every queue a sorted map.
+
+import scheduling { Choice, Core, Policy, Task, Ticket }
+import sorted { SortedMap }
+
+// Gives each core a queue, whose tasks take turns. A core with an empty queue steals from the
+// longest one.
+pub type PlainRoundRobin {
+  time_slice: Duration,
+  queues: List<SortedMap<Turn, Ticket>> = [],
+  next_core: Size = 0,
+}
+
+// Tasks are ordered by when they began to wait, and not by ticket alone, because a handover can
+// bring an old task after a new one.
+type Turn = (Duration, Int)
+
+pub fn PlainRoundRobin.new(time_slice: Duration) -> PlainRoundRobin {
+  PlainRoundRobin { time_slice }
+}
+
+pub PlainRoundRobin is Policy {
+  fn start(edit self, core_count: Size) {
+    @queues = List.filled_by(core_count, _ => SortedMap<Turn, Ticket>())
+    @next_core = 0
+  }
+
+  // Comparing the task's own core with just one other balances the queues without a search.
+  fn place(edit self, task: Task, cores: [Core]) -> Int {
+    @next_core = (@next_core + 1) % cores.size
+    if cores[@next_core].queued < cores[task.core].queued { @next_core } else { task.core }
+  }
+
+  fn enqueue(edit self, ticket: Ticket, task: Task) {
+    _ = @queues[task.core].put((task.since, ticket.number), ticket)
+  }
+
+  fn withdraw(edit self, ticket: Ticket, task: Task) {
+    _ = @queues[task.core].remove((task.since, ticket.number))
+  }
+
+  fn pick(edit self, core: Size, cores: [Core]) -> Choice {
+    if @queues[core].pop_first() is some(entry) { return :run(entry.value) }
+    busiest = cores.find_max_by(other => other.queued) else panic("a kernel has a core")
+    if @queues[busiest].pop_first() is some(entry) { :steal(entry.value) } else { :idle }
+  }
+
+  fn should_preempt(edit self, _task: Task, ran: Duration) -> Bool { ran >= @time_slice }
+}
+
+// Gives each free core the task with the lowest priority number, wherever it's queued. Equals take
+// turns. Enough urgent work starves everything else, until the kernel falls back.
+pub type PlainStrictPriority { time_slice: Duration, queue: SortedMap<(Int, Turn), Ticket> }
+
+pub fn PlainStrictPriority.new(time_slice: Duration) -> PlainStrictPriority {
+  PlainStrictPriority { time_slice, queue: SortedMap() }
+}
+
+pub PlainStrictPriority is Policy {
+  fn start(edit self, _core_count: Size) { @queue.clear() }
+  fn place(edit self, task: Task, _cores: [Core]) -> Int { task.core }
+
+  fn enqueue(edit self, ticket: Ticket, task: Task) {
+    _ = @queue.put((task.priority, (task.since, ticket.number)), ticket)
+  }
+
+  fn withdraw(edit self, ticket: Ticket, task: Task) {
+    _ = @queue.remove((task.priority, (task.since, ticket.number)))
+  }
+
+  fn pick(edit self, _core: Size, _cores: [Core]) -> Choice {
+    if @queue.pop_first() is some(entry) { :steal(entry.value) } else { :idle }
+  }
+
+  fn should_preempt(edit self, _task: Task, ran: Duration) -> Bool { ran >= @time_slice }
+}

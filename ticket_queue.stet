@@ -1,0 +1,229 @@
+// A policy's tickets, in the order in which their tasks began to wait. Ties go by ticket number.
+//
+// Tickets nearly always arrive in that order, except that a handover mixes old tasks in with new
+// ones. So the queue is two sorted runs, which only grow at the back, and a sorted map for any
+// ticket that fits neither. A run is kept in small chunks, so no call copies or clears much.
+
+import hint
+import sorted { SortedMap }
+import ./scheduling { Span, TaskId, Ticket }
+
+// A chunk's `live` has a bit for each entry.
+const chunk_size = 32
+
+// A chunk with fewer tickets than this isn't worth its memory, so they move to the sorted map.
+const min_chunk_tickets = 4
+
+// When a task began to wait, in microseconds, and its ticket's number.
+pub type Turn = (Int, Int)
+
+// This comes after every real turn.
+const no_turn: Turn = (Int.max_value(), 0)
+
+type Entry { task_number: Int = 0, slot: u32 = 0, since_offset: u32 = 0 }
+
+// The numbers are apart from the rest, so that a search for one reads little memory.
+type Entries {
+  number_offsets: [u32; chunk_size] = [0; chunk_size],
+  rest: [Entry; chunk_size] = [Entry {}; chunk_size],
+}
+
+// The entries' offsets count from `since` and `number`.
+type Chunk { since: Int = 0, number: Int = 0, live: u32 = 0, entries: Box<Entries>? = none }
+
+// Tickets are taken from `front` and added to `back`.
+type Run {
+  front: Chunk = Chunk {},
+  back: Chunk = Chunk {},
+  back_used: Size = chunk_size,
+  last_since: Int = 0,
+  middle: Deque<Chunk> = Deque(),
+}
+
+pub type TicketQueue {
+  last_number: Int = 0,
+
+  // The run that had the first ticket at the last look. No task outside it began to wait before
+  // `others_since`.
+  leader: Size = 0,
+  others_since: Int = no_turn.0,
+  runs: [Run; 2] = [Run {}, Run {}],
+  strays: SortedMap<Turn, TaskId> = SortedMap(),
+}
+
+pub fn TicketQueue.new() -> TicketQueue { TicketQueue {} }
+
+// Adds a ticket, in place of any that has the same turn.
+pub inline fn TicketQueue.add(edit self, ticket: Ticket, since: Span) {
+  micros = since.micros()
+  if ticket.number > @last_number {
+    @last_number = ticket.number
+    edit run = @runs[Int(micros < @runs[0].last_since)]
+    if run.append(ticket, micros) { return }
+    @add_outside_chunk(ticket, micros)
+  } else {
+    @add_again(ticket, micros)
+  }
+}
+
+// Removes the ticket that has this turn, if there is one.
+pub fn TicketQueue.remove(edit self, number: Int, since: Span) {
+  @remove_turn(since.micros(), number)
+}
+
+pub inline fn TicketQueue.pop(edit self) -> Ticket? {
+  edit front = @runs[@leader].front
+  if front.live != 0 and front.first_turn().0 < @others_since { return front.pop() }
+  @pop_from_any()
+}
+
+fn TicketQueue.add_outside_chunk(edit self, ticket: Ticket, since: Int) {
+  hint.no_inline()
+  @others_since = min(@others_since, since)
+  edit run = @runs[Int(since < @runs[0].last_since)]
+  if since < run.last_since {
+    _ = @strays.put((since, ticket.number), ticket.task)
+    return
+  }
+
+  if run.back.live.count_ones() >= min_chunk_tickets {
+    run.middle.push_back(replace(edit run.back, Chunk {}))
+  } else if run.back.live != 0 {
+    @others_since = min(@others_since, run.back.since)
+    run.back.empty_into(edit @strays)
+  }
+
+  if run.back.entries is none { run.back.entries = Box.of(Entries {}) }
+  (run.back.since, run.back.number, run.back_used) = (since, ticket.number, 0)
+  if not run.append(ticket, since) { panic("a new chunk has room for its first ticket") }
+}
+
+// A kernel's numbers only rise, but a policy that wraps another may queue an old ticket.
+fn TicketQueue.add_again(edit self, ticket: Ticket, since: Int) {
+  hint.no_inline()
+  @remove_turn(since, ticket.number)
+  @others_since = min(@others_since, since)
+  _ = @strays.put((since, ticket.number), ticket.task)
+}
+
+fn TicketQueue.remove_turn(edit self, since: Int, number: Int) {
+  likely = Int(since <= @runs[1].last_since)
+  for index in [likely, 1 - likely] {
+    if @remove_from_run(index, since, number) { return }
+  }
+
+  _ = @strays.remove((since, number))
+}
+
+inline fn TicketQueue.remove_from_run(edit self, index: Size, since: Int, number: Int) -> Bool {
+  edit run = @runs[index]
+  if number >= run.back.number and run.back.live != 0 { return run.back.remove(since, number) }
+  if run.middle.is_empty() or number < run.middle[0].number {
+    return run.front.remove(since, number)
+  }
+
+  // This is a binary search with no branch to mispredict.
+  var at = 0, left = run.middle.size
+  while left > 1 {
+    half = left / 2
+    at += half * Int(run.middle[at + half].number <= number)
+    left -= half
+  }
+
+  if not run.middle[at].remove(since, number) { return false }
+  if run.middle[at].live.count_ones() < min_chunk_tickets {
+    var sparse = run.middle.remove(at)
+    @others_since = min(@others_since, sparse.since)
+    sparse.empty_into(edit @strays)
+  }
+
+  true
+}
+
+fn TicketQueue.pop_from_any(edit self) -> Ticket? {
+  hint.no_inline()
+  turns = [@runs[0].first_turn(), @runs[1].first_turn()]
+  stray = @strays.first()?.key else no_turn
+  @leader = Int(turns[1] < turns[0])
+  @others_since = min(turns[1 - @leader].0, stray.0)
+  if turns[@leader] < stray { return @runs[@leader].front.pop() }
+
+  first = try @strays.pop_first()
+  Ticket { number: first.key.1, task: first.value }
+}
+
+// Returns false if the ticket is out of order, or needs a new chunk.
+inline fn Run.append(edit self, ticket: Ticket, since: Int) -> Bool {
+  at = @back_used
+  if at >= chunk_size or since < @last_since { return false }
+  since_offset = u32.of(since - @back.since) else return false
+  number_offset = u32.of(ticket.number - @back.number) else return false
+  edit entries = @back.entries else return false
+  entries.number_offsets[at] = number_offset
+  entries.rest[at] = Entry { task_number: ticket.task.number, slot: ticket.task.slot, since_offset }
+  @back.live |= u32(1) << at
+  @back_used = at + 1
+  @last_since = since
+  true
+}
+
+// Brings the run's first ticket into `front`, and returns its turn.
+inline fn Run.first_turn(edit self) -> Turn {
+  if @front.live == 0 {
+    if @middle.pop_front() is some(next) {
+      @front = next
+      if @middle.first() is some(later) { later.prefetch() }
+    } else {
+      swap(edit @front, edit @back)
+      @back_used = chunk_size
+    }
+  }
+
+  if @front.live == 0 { no_turn } else { @front.first_turn() }
+}
+
+inline fn Chunk.first_turn(self) -> Turn {
+  at = @live.trailing_zeros()
+  entries = @entries else panic("a chunk with a ticket has entries")
+  (@since + entries.rest[at].since_offset, @number + entries.number_offsets[at])
+}
+
+inline fn Chunk.pop(edit self) -> Ticket {
+  at = @live.trailing_zeros()
+  entries = @entries else panic("a chunk with a ticket has entries")
+  task = TaskId { slot: entries.rest[at].slot, number: entries.rest[at].task_number }
+  number = @number + entries.number_offsets[at]
+  @live &= @live - 1
+  Ticket { number, task }
+}
+
+simd fn Chunk.remove(edit self, since: Int, number: Int) -> Bool {
+  entries = @entries else return false
+  if number < @number { return false }
+  wanted = u32.of(number - @number) else return false
+  var found: u32 = 0
+  for at in 0..chunk_size {
+    found |= if entries.number_offsets[at] == wanted { u32(1) << at } else { 0 }
+  }
+
+  found &= @live
+  if found == 0 or @since + entries.rest[found.trailing_zeros()].since_offset != since {
+    return false
+  }
+
+  @live ^= found
+  true
+}
+
+fn Chunk.empty_into(edit self, edit strays: SortedMap<Turn, TaskId>) {
+  while @live != 0 {
+    turn = @first_turn()
+    _ = strays.put(turn, @pop().task)
+  }
+}
+
+inline fn Chunk.prefetch(self) {
+  entries = @entries else return
+  for at in 0..chunk_size by 16 { entries.number_offsets.prefetch(at) }
+  for at in 0..chunk_size by 4 { entries.rest.prefetch(at) }
+}
