@@ -2,9 +2,9 @@
 
 pub module
 
-import sorted { SortedMap }
+import ./ranked_queue { RankedQueue }
 import ./scheduling { Choice, Core, Policy, Task, Ticket }
-import ./ticket_queue { TicketQueue, Turn }
+import ./ticket_queue { TicketQueue }
 
 // Gives each core a queue, whose tasks take turns. A core with an empty queue steals from the
 // longest one.
@@ -44,26 +44,26 @@ pub RoundRobin is Policy {
 
 // Gives each free core the task with the lowest priority number, wherever it's queued. Equals take
 // turns. Enough urgent work starves everything else, until the kernel falls back.
-pub type StrictPriority { time_slice: Duration, queue: SortedMap<(Int, Turn), Ticket> }
+pub type StrictPriority { time_slice: Duration, queue: RankedQueue }
 
 pub fn StrictPriority.new(time_slice: Duration) -> StrictPriority {
-  StrictPriority { time_slice, queue: SortedMap() }
+  StrictPriority { time_slice, queue: RankedQueue() }
 }
 
 pub StrictPriority is Policy {
-  fn start(edit self, _core_count: Size) { @queue.clear() }
+  fn start(edit self, _core_count: Size) { @queue = RankedQueue() }
   fn place(edit self, task: Task, _cores: [Core]) -> Int { task.core }
 
   fn enqueue(edit self, ticket: Ticket, task: Task) {
-    _ = @queue.put((task.priority, (task.since.micros(), ticket.number)), ticket)
+    @queue.add(task.priority, ticket, task.since)
   }
 
   fn withdraw(edit self, ticket: Ticket, task: Task) {
-    _ = @queue.remove((task.priority, (task.since.micros(), ticket.number)))
+    @queue.remove(task.priority, ticket.number, task.since)
   }
 
   fn pick(edit self, _core: Size, _cores: [Core]) -> Choice {
-    if @queue.pop_first() is some(entry) { :steal(entry.value) } else { :idle }
+    if @queue.pop() is some(ticket) { :steal(ticket) } else { :idle }
   }
 
   fn should_preempt(edit self, _task: Task, ran: Duration) -> Bool { ran >= @time_slice }
