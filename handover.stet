@@ -12,7 +12,7 @@ const no_ticket = 0
 
 // The backlog is one unbroken stretch of the wait line. Tasks that have been handed over are ahead
 // of it, and those that became runnable since the policy was installed are behind it.
-type Backlog { first: u32? = none, size: Size = 0 }
+type Backlog { first: Place? = none, size: Size = 0 }
 
 // How many tasks are still to be handed over to the policy in charge.
 pub fn Kernel.handover_left(self) -> Size {
@@ -30,9 +30,17 @@ pub fn Kernel.hand_over<P: Policy>(edit self, edit installed: Installed<P>) fail
 // would hide starvation.
 fn Kernel.hand_over_batch<P: Policy>(edit self, edit installed: Installed<P>) {
   for _ in 0..min(@options.batch_size, @handover_left()) {
-    slot = @backlog.first else panic("a backlog that isn't empty has a first task")
-    @backlog.remove(slot, @line)
-    @offer(slot, edit installed)
+    place = @backlog.first else panic("a backlog that isn't empty has a first task")
+    @backlog.remove(place, @line)
+    @look_ahead(place)
+    @offer(@line.slot_at(place), edit installed)
+  }
+}
+
+// Prefetches tasks that are further down the backlog, if its front has moved on to another block.
+inline fn Kernel.look_ahead(self, last_taken: Place) {
+  if @backlog.first is some(next) and next.block != last_taken.block {
+    @line.look_ahead(next.block, slot => @slots.prefetch(slot))
   }
 }
 
@@ -66,15 +74,15 @@ fn Kernel.offer<P: Policy>(edit self, slot: u32, edit installed: Installed<P>) {
 }
 
 // Adds the task at the back of the line.
-fn Backlog.add(edit self, slot: u32) {
-  if @size == 0 { @first = slot }
+fn Backlog.add(edit self, place: Place) {
+  if @size == 0 { @first = place }
   @size += 1
 }
 
 // Removes a task, which has to be in the line still.
-fn Backlog.remove(edit self, slot: u32, line: WaitLine) {
+fn Backlog.remove(edit self, place: Place, line: WaitLine) {
   @size -= 1
-  if @first == slot {
-    @first = if @size == 0 { none } else { line.after(slot) }
+  if @first == place {
+    @first = if @size == 0 { none } else { line.after(place) }
   }
 }

@@ -39,12 +39,12 @@ pub fn make_call(edit kernel: Kernel, call: Call, edit policy: Installed<Arbitra
 
 // A swap makes every ticket stale, and changes nothing else about any task.
 pub fn swap_policy(edit kernel: Kernel, take policy: Arbitrary) -> Installed<Arbitrary> {
-  claim every id: TaskId {
+  tested claim every id: TaskId {
     before = (old kernel).status(id)
     kernel.status(id) == if before is :with_policy(_) { :with_built_in } else { before }
   }
 
-  claim every id: TaskId { kernel.task(id) == (old kernel).task(id) }
+  tested claim every id: TaskId { kernel.task(id) == (old kernel).task(id) }
 
   kernel.install(policy)
 }

@@ -6,10 +6,11 @@ pub module
 
 part tasks, policy, checks, handover, watch
 
-import ./wait_line { WaitLine, max_slots }
+import ./wait_line { Place, WaitLine }
 
 // This is the longest Duration. Past it the clock would stand still.
 const end_of_time = (1 << 60) * 1us
+const max_slots = 0xffff_ffff
 
 pub type Count = Int where it >= 1
 pub type Span = Duration where it >= 0s
@@ -77,12 +78,12 @@ pub type Kernel {
   last_void_ticket: Int = no_ticket,
 }
   // A task's state names its one owner, and the cores agree with it.
-  claim every slot in @slots {
+  tested claim every slot in @slots {
     if slot.state is :running {
       @cores.get(slot.task.core) is some(core) and core.running == slot.task.id
     }
   }
-  claim every index, core in @cores {
+  tested claim every index, core in @cores {
     if core.running is some(id) {
       @slots.get(id.slot) is some(slot)
         and slot.state is :running
@@ -90,18 +91,18 @@ pub type Kernel {
         and slot.task.core == index
     }
   }
-  claim every index, slot in @slots { slot.task.id.slot == index }
+  tested claim every index, slot in @slots { slot.task.id.slot == index }
   // A new task never overwrites a live one.
-  claim every index in @vacant { @slots.get(index) is some(slot) and slot.state is :exited }
-  claim every j in 0..@vacant.size {
+  tested claim every index in @vacant { @slots.get(index) is some(slot) and slot.state is :exited }
+  tested claim every j in 0..@vacant.size {
     every i in 0..j { @vacant[i] != @vacant[j] }
   }
   // No task has a ticket that's still to be issued, or a good one when no policy is in charge.
-  claim no_ticket <= @last_void_ticket <= @last_ticket
-  claim every slot in @slots {
+  tested claim no_ticket <= @last_void_ticket <= @last_ticket
+  tested claim every slot in @slots {
     if slot.state is :waiting(number) { number <= @last_ticket }
   }
-  claim if @in_charge is none { @last_void_ticket == @last_ticket }
+  tested claim if @in_charge is none { @last_void_ticket == @last_ticket }
 
 pub fn Kernel.new(options: Options) -> Kernel {
   Kernel { options, cores: List.filled(options.core_count, Core {}) }
@@ -188,7 +189,10 @@ fn Kernel.fill<P: Policy>(edit self, core: Size, edit installed: Installed<P>) {
 
   // The built-in policy runs its longest waiter. It never takes one of the other policy's tasks,
   // since that policy would be left holding a stale ticket through no fault of its own.
-  if @cores[core].running is none and @backlog.first is some(slot) { @start(slot, core) }
+  if @cores[core].running is none and @backlog.first is some(place) {
+    @start(@line.slot_at(place), core)
+    @look_ahead(place)
+  }
 }
 
 fn Kernel.pass_time(edit self, length: Duration) {

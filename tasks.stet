@@ -33,7 +33,7 @@ pub type Status = with_built_in | with_policy(Ticket) | running(Size) | blocked 
 
 // A waiting task has the number of its latest ticket, which may have gone stale.
 type State = waiting(Int) | running | blocked | exited
-type Slot { task: Task, state: State }
+type Slot { task: Task, state: State, place: Place = Place { block: 0, offset: 0 } }
 
 // Returns none if the task has exited.
 pub fn Kernel.task(self, id: TaskId) -> Task? { (try @live_slot(id)).task }
@@ -75,7 +75,6 @@ fn Kernel.add_task(edit self, priority: Int) -> u32 fails Error {
     @slots[slot] = Slot { task, state: :blocked }
   } else {
     @slots.push(Slot { task, state: :blocked })
-    @line.add_slot()
   }
 
   slot
@@ -87,8 +86,8 @@ fn Kernel.make_runnable<P: Policy>(edit self, slot: u32, edit installed: Install
 
   @slots[slot].state = :waiting(no_ticket)
   @slots[slot].task.since = @now
-  @line.push(slot)
-  if @in_charge is none { @backlog.add(slot) } else { @offer(slot, edit installed) }
+  @slots[slot].place = @line.push(slot)
+  if @in_charge is none { @backlog.add(@slots[slot].place) } else { @offer(slot, edit installed) }
 }
 
 // Moves a waiting task to an idle core.
@@ -121,10 +120,10 @@ fn Kernel.suspend<P: Policy>(edit self, slot: u32, edit installed: Installed<P>)
 
 fn Kernel.end_wait(edit self, slot: u32) {
   if @ticket_for(@slots[slot]) is none {
-    @backlog.remove(slot, @line)
+    @backlog.remove(@slots[slot].place, @line)
   } else {
     @cores[@slots[slot].task.core].queued -= 1
   }
 
-  @line.remove(slot)
+  @line.remove(@slots[slot].place)
 }

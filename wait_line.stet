@@ -1,44 +1,108 @@
 // The waiting tasks, in the order in which they began to wait.
 //
-// It's a doubly linked list of task slots, so a task can join at the back or leave from anywhere in
-// constant time. The front is always the task that has waited longest.
+// It's a doubly linked list of blocks of task slots. A task joins at the back, and leaves from
+// anywhere by clearing its bit, so both take constant time. The front is always the task that has
+// waited longest, and those behind it can be seen without visiting each in turn.
 
-// Slot n's links are at position n + 1. Position 0 closes the ring, so that neither end of the line
-// is a special case.
-type Links { previous: u32 = 0, next: u32 = 0 }
+import hint
 
-pub const max_slots = 0xffff_ffff
+// A block's `live` has a bit for each of its slots.
+const block_size = 32
 
-pub type WaitLine { links: List<Links>, pub readonly size: Size }
+// Block 0 holds no task and closes the ring, so that neither end of the line is a special case.
+// Every other block in the ring holds at least one.
+type Links { live: u32 = 0, previous: u32 = 0, next: u32 = 0 }
 
-pub fn WaitLine.new() -> WaitLine { WaitLine { links: [Links {}], size: 0 } }
+pub type Offset = u8 where it < block_size
 
-// Makes room for the next slot, which starts outside the line.
-pub fn WaitLine.add_slot(edit self) { @links.push(Links {}) }
+// Where a task is in the line. It doesn't change while the task waits.
+pub data Place { block: u32, offset: Offset }
 
-pub fn WaitLine.first(self) -> u32? { slot_at(@links[0].next) }
+pub type WaitLine {
+  links: List<Links> = [Links {}],
+  slots: List<[u32; block_size]> = [[0; block_size]],
 
-// Returns the slot behind one that's in the line.
-pub fn WaitLine.after(self, slot: u32) -> u32? { slot_at(@links[slot + 1].next) }
+  // How many of the last block's slots have been used.
+  last_used: Size = block_size,
 
-// Adds a slot that isn't in the line.
-pub fn WaitLine.push(edit self, slot: u32) {
-  position = slot + 1
-  last = @links[0].previous
-  @links[position] = Links { previous: last, next: 0 }
-  @links[last].next = position
-  @links[0].previous = position
-  @size += 1
+  // The blocks that are outside the ring, linked by `next` and ended by 0.
+  spare: u32 = 0,
+  pub readonly size: Size = 0,
 }
 
-// Removes a slot that's in the line.
-pub fn WaitLine.remove(edit self, slot: u32) {
-  Links { previous, next } = @links[slot + 1]
+pub fn WaitLine.new() -> WaitLine { WaitLine {} }
+
+pub inline fn WaitLine.first(self) -> Place? { @first_in(@links[0].next) }
+
+pub inline fn WaitLine.slot_at(self, place: Place) -> u32 { @slots[place.block][place.offset] }
+
+// Returns the place behind one that's in the line.
+pub inline fn WaitLine.after(self, place: Place) -> Place? {
+  links = @links[place.block]
+  later = links.live & (u32(0xffff_fffe) <<% place.offset)
+  if later == 0 { return @first_in(links.next) }
+  Place { block: place.block, offset: Offset(later.trailing_zeros()) }
+}
+
+// Adds a slot at the back.
+pub inline fn WaitLine.push(edit self, slot: u32) -> Place {
+  if @last_used >= block_size { @add_block() }
+  place = Place { block: @links[0].previous, offset: Offset(@last_used) }
+  @last_used += 1
+  @size += 1
+  @links[place.block].live |= u32(1) << place.offset
+  @slots[place.block][place.offset] = slot
+  place
+}
+
+// Removes a task that's in the line.
+pub inline fn WaitLine.remove(edit self, place: Place) {
+  live = @links[place.block].live & ~(u32(1) << place.offset)
+  @links[place.block].live = live
+  @size -= 1
+  if live == 0 { @remove_block(place.block) }
+}
+
+// Visits the slots of the second block behind this one, so that a caller that's going down the line
+// can prefetch their tasks.
+pub inline fn WaitLine.look_ahead(self, block: u32, visit: fn(u32)) {
+  ahead = @links[@links[block].next].next
+  @slots.prefetch(@links[ahead].next)
+  var live = @links[ahead].live
+  while live != 0 {
+    visit(@slots[ahead][live.trailing_zeros()])
+    live &= live - 1
+  }
+}
+
+inline fn WaitLine.first_in(self, block: u32) -> Place? {
+  live = @links[block].live
+  if live == 0 { none } else { Place { block, offset: Offset(live.trailing_zeros()) } }
+}
+
+fn WaitLine.add_block(edit self) {
+  hint.no_inline()
+  if @spare == 0 {
+    @spare = u32(@links.size)
+    @links.push(Links {})
+    @slots.push([0; block_size])
+  }
+
+  block = @spare
+  last = @links[0].previous
+  @spare = @links[block].next
+  @links[block] = Links { previous: last }
+  @links[last].next = block
+  @links[0].previous = block
+  @last_used = 0
+}
+
+fn WaitLine.remove_block(edit self, block: u32) {
+  hint.no_inline()
+  Links { previous, next, .. } = @links[block]
   @links[previous].next = next
   @links[next].previous = previous
-  @size -= 1
-}
-
-fn slot_at(position: u32) -> u32? {
-  if position == 0 { none } else { position - 1 }
+  @links[block].next = @spare
+  @spare = block
+  if next == 0 { @last_used = block_size }
 }

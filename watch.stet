@@ -26,17 +26,18 @@ Starvation is Shown {
 // Falls back to the built-in policy if a task has waited past the limit. That looks at one task,
 // however many are waiting, and needs no help from the policy at fault.
 fn Kernel.watch(edit self) -> Starvation? {
-  claim (result is not none)
-    == (old @line.first() is some(slot) and @now > @slots[slot].task.since + @options.wait_limit)
-  claim if result is none { identical(self, old self) }
-  claim if result is some(starvation) {
+  tested claim (result is not none)
+    == ((old self).longest_waiter() is some(slot)
+      and @now > @slots[slot].task.since + @options.wait_limit)
+  tested claim if result is none { identical(self, old self) }
+  tested claim if result is some(starvation) {
     @in_charge is none
-      and @line.first() == starvation.task.slot
+      and @longest_waiter() == starvation.task.slot
       and @slots[starvation.task.slot].task.id == starvation.task
       and if old @in_charge is not none { @report.last_fallback == starvation }
   }
 
-  longest = @slots[try @line.first()]
+  longest = @slots[try @longest_waiter()]
   waited = @now - longest.task.since
   if waited <= @options.wait_limit { return none }
 
@@ -56,3 +57,5 @@ fn Kernel.watch(edit self) -> Starvation? {
 
   starvation
 }
+
+fn Kernel.longest_waiter(self) -> u32? { @line.slot_at(try @line.first()) }
