@@ -31,22 +31,18 @@ Refusal is Shown {
 }
 
 // Queues a task where the policy said to. If there's no such core, it stays on its last one.
-fn Kernel.carry_out_placement(edit self, slot: u32, core: Int) -> Fault? {
-  require @slots[slot].state is :waiting(_)
+inline fn Kernel.carry_out_placement(edit self, slot: u32, core: Int) -> Fault? {
+  require @slots.all[slot].state is :waiting(_)
   tested claim (result is none) == (0 <= core < old @cores.size)
-  tested claim if result is none {
-    @slots[slot].task.core == core
-  } else {
-    identical(self, old self)
-  }
+  tested claim if result is none { @slots.core(slot) == core } else { identical(self, old self) }
 
   if not 0 <= core < @cores.size { return :no_such_core(core) }
-  @slots[slot].task.core = core
+  @slots.set_core(slot, core)
   none
 }
 
 // Starts the task that the policy chose for an idle core, unless the choice is invalid.
-fn Kernel.carry_out_choice(edit self, core: Size, choice: Choice) -> Fault? {
+inline fn Kernel.carry_out_choice(edit self, core: Size, choice: Choice) -> Fault? {
   tested claim (result is none) == (old self).is_valid_choice(core, choice)
   tested claim if result is not none or choice is :idle { identical(self, old self) }
   tested claim if result is none and choice is :run(ticket) | :steal(ticket) {
@@ -63,16 +59,19 @@ fn Kernel.carry_out_choice(edit self, core: Size, choice: Choice) -> Fault? {
   if not @is_good(ticket) { return :stale_ticket(ticket) }
 
   slot = ticket.task.slot
-  if choice is :run(_) and @slots[slot].task.core != core { return :wrong_core(ticket) }
+  if choice is :run(_) and @slots.core(slot) != core { return :wrong_core(ticket) }
+  @cores[@slots.core(slot)].queued -= 1
+  @line.remove(@place_of(slot))
   @start(slot, core)
   none
 }
 
-fn Kernel.is_good(self, ticket: Ticket) -> Bool {
-  @slots.get(ticket.task.slot) is some(slot) and @ticket_for(slot) == ticket
+inline fn Kernel.is_good(self, ticket: Ticket) -> Bool {
+  ticket.task.slot < @slots.all.size and @ticket_for(ticket.task.slot) == ticket
 }
 
 fn Kernel.refuse<P: Policy>(edit self, core: Size, fault: Fault, edit installed: Installed<P>) {
+  hint.no_inline()
   refusal = Refusal { policy: installed.id, at: @now, core, fault }
   @report.refusal_count += 1
   @report.last_refusal = refusal
@@ -83,14 +82,15 @@ spec fn Kernel.is_valid_choice(self, core: Size, choice: Choice) -> Bool {
   match choice {
     :idle => true
     :steal(ticket) => @is_current(ticket)
-    :run(ticket) => @is_current(ticket) and @slots[ticket.task.slot].task.core == core
+    :run(ticket) => @is_current(ticket) and @slots.core(ticket.task.slot) == core
   }
 }
 
 // Whether the ticket was issued since the last swap, and its task is still waiting under it.
 spec fn Kernel.is_current(self, ticket: Ticket) -> Bool {
   @last_void_ticket < ticket.number <= @last_ticket
-    and @slots.get(ticket.task.slot) is some(slot)
-    and slot.task.id == ticket.task
-    and slot.state == :waiting(ticket.number)
+    and @slots.all.get(ticket.task.slot) is some(slot)
+    and slot.number == ticket.task.number
+    and slot.state is :waiting(_)
+    and slot.ticket == ticket.number
 }

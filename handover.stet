@@ -11,13 +11,12 @@ part of scheduling
 const no_ticket = 0
 
 // The backlog is one unbroken stretch of the wait line. Tasks that have been handed over are ahead
-// of it, and those that became runnable since the policy was installed are behind it.
+// of it, and those that became runnable since the policy was installed are behind it. It's
+// left empty while the built-in policy is in charge, since there's nothing to hand over.
 type Backlog { first: Place? = none, size: Size = 0 }
 
 // How many tasks are still to be handed over to the policy in charge.
-pub fn Kernel.handover_left(self) -> Size {
-  if @in_charge is none { 0 } else { @backlog.size }
-}
+pub fn Kernel.handover_left(self) -> Size { @backlog.size }
 
 // Hands over one batch, longest waiters first. Each tick does this too, so call it only to finish a
 // handover sooner.
@@ -40,47 +39,52 @@ fn Kernel.hand_over_batch<P: Policy>(edit self, edit installed: Installed<P>) {
 // Prefetches tasks that are further down the backlog, if its front has moved on to another block.
 inline fn Kernel.look_ahead(self, last_taken: Place) {
   if @backlog.first is some(next) and next.block != last_taken.block {
-    @line.look_ahead(next.block, slot => @slots.prefetch(slot))
+    @line.look_ahead(next.block, slot => @slots.all.prefetch(slot))
   }
 }
 
 // Returns the ticket that the policy in charge has for a task, if it has the task.
-fn Kernel.ticket_for(self, slot: Slot) -> Ticket? {
-  :waiting(number) = slot.state else return none
-  if number > @last_void_ticket { Ticket { number, task: slot.task.id } } else { none }
+inline fn Kernel.ticket_for(self, slot: u32) -> Ticket? {
+  Slot { ticket: number, state, .. } = @slots.all[slot]
+  if state is not :waiting(_) or number <= @last_void_ticket { return none }
+  Ticket { number, task: @slots.id(slot) }
 }
 
-// Gives every waiting task to the built-in policy, without visiting any of them.
-fn Kernel.recall_tickets(edit self) {
+// Gives every waiting task to the built-in policy, without visiting any of them, and says which
+// policy they're to be handed over to.
+fn Kernel.put_in_charge(edit self, policy: PolicyId?) {
   @last_void_ticket = @last_ticket
-  @backlog = Backlog { first: @line.first(), size: @line.size }
+  @in_charge = policy
+  @backlog = if policy is none {
+    Backlog {}
+  } else {
+    Backlog { first: @line.first(), size: @line.size }
+  }
+
   for edit core in @cores { core.queued = 0 }
 }
 
 // Gives the policy in charge a waiting task that isn't in the backlog.
-fn Kernel.offer<P: Policy>(edit self, slot: u32, edit installed: Installed<P>) {
-  require @in_charge is not none, @slots[slot].state is :waiting(_)
+inline fn Kernel.offer<P: Policy>(edit self, slot: u32, edit installed: Installed<P>) {
+  require @in_charge is not none, @slots.all[slot].state is :waiting(_)
 
-  wanted = installed.policy.place(@slots[slot].task, @cores)
+  var task = @slots.task(slot)
+  wanted = installed.policy.place(task, @cores)
   if @carry_out_placement(slot, wanted) is some(fault) {
-    @refuse(@slots[slot].task.core, fault, edit installed)
+    @refuse(task.core, fault, edit installed)
+  } else {
+    task.core = wanted
   }
 
-  @last_ticket += 1
-  edit offered = @slots[slot]
-  offered.state = :waiting(@last_ticket)
-  @cores[offered.task.core].queued += 1
-  installed.policy.enqueue(Ticket { number: @last_ticket, task: offered.task.id }, offered.task)
-}
-
-// Adds the task at the back of the line.
-fn Backlog.add(edit self, place: Place) {
-  if @size == 0 { @first = place }
-  @size += 1
+  number = @last_ticket + 1
+  @last_ticket = number
+  @slots.all[slot].ticket = number
+  @cores[task.core].queued += 1
+  installed.policy.enqueue(Ticket { number, task: task.id }, task)
 }
 
 // Removes a task, which has to be in the line still.
-fn Backlog.remove(edit self, place: Place, line: WaitLine) {
+inline fn Backlog.remove(edit self, place: Place, line: WaitLine) {
   @size -= 1
   if @first == place {
     @first = if @size == 0 { none } else { line.after(place) }

@@ -44,9 +44,8 @@ pub unique type Installed<P: Policy> { pub readonly id: PolicyId, pub policy: P 
 // ticket goes stale, so the outgoing policy isn't needed again and can be dropped. The ticks that
 // follow hand the waiting tasks over.
 pub fn Kernel.install<P: Policy>(edit self, take policy: P) -> Installed<P> {
-  @recall_tickets()
   @last_policy += 1
-  @in_charge = @last_policy
+  @put_in_charge(@last_policy)
   var installed = Installed { id: @last_policy, policy }
   installed.policy.start(@cores.size)
   installed
@@ -56,7 +55,7 @@ pub fn Kernel.install<P: Policy>(edit self, take policy: P) -> Installed<P> {
 // the calls that take a policy.
 pub fn Kernel.install_built_in(edit self) -> Installed<NoPolicy> {
   installed = @install(NoPolicy {})
-  @in_charge = none
+  @put_in_charge(none)
   installed
 }
 

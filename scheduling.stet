@@ -4,9 +4,10 @@
 
 pub module
 
-part tasks, policy, checks, handover, watch
+part tasks, slots, policy, checks, handover, watch
 
-import ./wait_line { Place, WaitLine }
+import hint
+import ./wait_line { Offset, Place, WaitLine }
 
 // This is the longest Duration. Past it the clock would stand still.
 const end_of_time = (1 << 60) * 1us
@@ -66,7 +67,7 @@ pub type Kernel {
   pub readonly in_charge: PolicyId? = none,
   pub readonly report: Report = Report {},
 
-  slots: List<Slot> = [],
+  slots: Slots = Slots {},
   vacant: List<u32> = [],
   last_task_number: Int = 0,
   line: WaitLine = WaitLine(),
@@ -78,30 +79,30 @@ pub type Kernel {
   last_void_ticket: Int = no_ticket,
 }
   // A task's state names its one owner, and the cores agree with it.
-  tested claim every slot in @slots {
+  tested claim every index, slot in @slots.all {
     if slot.state is :running {
-      @cores.get(slot.task.core) is some(core) and core.running == slot.task.id
+      @cores.get(@slots.core(u32(index))) is some(core) and core.running == @slots.id(u32(index))
     }
   }
   tested claim every index, core in @cores {
     if core.running is some(id) {
-      @slots.get(id.slot) is some(slot)
+      @slots.all.get(id.slot) is some(slot)
         and slot.state is :running
-        and slot.task.id == id
-        and slot.task.core == index
+        and slot.number == id.number
+        and @slots.core(id.slot) == index
     }
   }
-  tested claim every index, slot in @slots { slot.task.id.slot == index }
+  tested claim @slots.all.size <= max_slots
   // A new task never overwrites a live one.
-  tested claim every index in @vacant { @slots.get(index) is some(slot) and slot.state is :exited }
+  tested claim every index in @vacant {
+    @slots.all.get(index) is some(slot) and slot.state is :exited
+  }
   tested claim every j in 0..@vacant.size {
     every i in 0..j { @vacant[i] != @vacant[j] }
   }
   // No task has a ticket that's still to be issued, or a good one when no policy is in charge.
   tested claim no_ticket <= @last_void_ticket <= @last_ticket
-  tested claim every slot in @slots {
-    if slot.state is :waiting(number) { number <= @last_ticket }
-  }
+  tested claim every slot in @slots.all { slot.ticket <= @last_ticket }
   tested claim if @in_charge is none { @last_void_ticket == @last_ticket }
 
 pub fn Kernel.new(options: Options) -> Kernel {
@@ -114,14 +115,14 @@ pub fn Kernel.spawn<P: Policy>(edit self, edit installed: Installed<P>, priority
   @check_supplied(installed.id)
   slot = @add_task(priority)
   @make_runnable(slot, edit installed)
-  @slots[slot].task.id
+  @slots.id(slot)
 }
 
 // Makes a blocked task runnable. It does nothing to a task that's runnable already.
 pub fn Kernel.wake<P: Policy>(edit self, id: TaskId, edit installed: Installed<P>) fails Error {
   @check_supplied(installed.id)
   slot = @slot_of(id)
-  if @slots[slot].state is :blocked { @make_runnable(slot, edit installed) }
+  if @slots.all[slot].state is :blocked { @make_runnable(slot, edit installed) }
 }
 
 // Takes a task off its core or out of its queue until it's woken.
@@ -136,7 +137,7 @@ pub fn Kernel.exit<P: Policy>(edit self, id: TaskId, edit installed: Installed<P
   @check_supplied(installed.id)
   slot = @slot_of(id)
   @suspend(slot, edit installed)
-  @slots[slot].state = :exited
+  @slots.all[slot].state = :exited
   @vacant.push(slot)
 }
 
@@ -152,52 +153,60 @@ pub fn Kernel.tick<P: Policy>(
   if length < 0s { fail :negative_time }
   if length > end_of_time - @now { fail :out_of_time }
 
-  @hand_over_batch(edit installed)
-
-  // All preemptions come first, so that any core can pick any of the preempted tasks.
-  for core in 0..@cores.size { @preempt_if_due(core, edit installed) }
-  for core in 0..@cores.size { @fill(core, edit installed) }
-  @pass_time(length)
+  if @in_charge is none { @schedule_built_in() } else { @schedule(edit installed) }
+  @now += length
   @watch()
 }
 
 pub fn Kernel.waiting_count(self) -> Size { @line.size }
 
-fn Kernel.preempt_if_due<P: Policy>(edit self, core: Size, edit installed: Installed<P>) {
-  id = @cores[core].running else return
-  task = @slots[id.slot].task
-  ran = @now - task.since
-  is_due = if @in_charge is none {
-    ran >= @options.time_slice
-  } else {
-    installed.policy.should_preempt(task, ran)
+fn Kernel.schedule<P: Policy>(edit self, edit installed: Installed<P>) {
+  @hand_over_batch(edit installed)
+
+  // All preemptions come first, so that any core can pick any of the preempted tasks.
+  for core in 0..@cores.size {
+    id = @cores[core].running else continue
+    task = @running_task(id.slot)
+    if installed.policy.should_preempt(task, @now - task.since) {
+      @stop(id.slot, core)
+      @begin_wait(id.slot)
+      @offer(id.slot, edit installed)
+    }
   }
 
-  if is_due {
-    @suspend(id.slot, edit installed)
-    @make_runnable(id.slot, edit installed)
+  for core in 0..@cores.size {
+    if @cores[core].running is none { @fill(core, edit installed) }
   }
 }
 
-// Finds a task for a core, if it's idle.
-fn Kernel.fill<P: Policy>(edit self, core: Size, edit installed: Installed<P>) {
-  if @cores[core].running is not none { return }
-  if @in_charge is not none {
-    choice = installed.policy.pick(core, @cores)
-    if @carry_out_choice(core, choice) is some(fault) { @refuse(core, fault, edit installed) }
-  }
+// Finds a task for an idle core.
+inline fn Kernel.fill<P: Policy>(edit self, core: Size, edit installed: Installed<P>) {
+  choice = installed.policy.pick(core, @cores)
+  if @carry_out_choice(core, choice) is some(fault) { @refuse(core, fault, edit installed) }
 
   // The built-in policy runs its longest waiter. It never takes one of the other policy's tasks,
   // since that policy would be left holding a stale ticket through no fault of its own.
   if @cores[core].running is none and @backlog.first is some(place) {
-    @start(@line.slot_at(place), core)
-    @look_ahead(place)
+    slot = @line.slot_at(place)
+    @backlog.remove(place, @line)
+    @line.remove(place)
+    @start(slot, core)
   }
 }
 
-fn Kernel.pass_time(edit self, length: Duration) {
-  @now += length
-  for core in @cores {
-    if core.running is some(id) { @slots[id.slot].task.cpu_time += length }
+// The built-in policy has every waiting task, so its queue is the line.
+fn Kernel.schedule_built_in(edit self) {
+  for core in 0..@cores.size {
+    id = @cores[core].running else continue
+    if @now - @slots.all[id.slot].since >= @options.time_slice {
+      @stop(id.slot, core)
+      @begin_wait(id.slot)
+    }
+  }
+
+  for core in 0..@cores.size {
+    if @cores[core].running is not none { continue }
+    slot = @line.pop_first(later => @slots.all.prefetch(later)) else return
+    @start(slot, core)
   }
 }

@@ -1,4 +1,4 @@
-import ./tests/puppet { on_cores }
+import ./tests/puppet { Puppet, on_cores }
 
 test "the built-in policy runs the longest waiter for a time slice" {
   var kernel = Kernel(Options { core_count: 2, wait_limit: 1s, time_slice: 2ms })
@@ -41,6 +41,34 @@ test "an exited task's id doesn't reach the task that takes its slot" {
   expect kernel.exit(gone, edit plain) fails :no_such_task(_)
   expect kernel.status(gone) == :exited and kernel.task(gone) is none
   expect kernel.status(heir) == :with_built_in
+}
+
+test "a task keeps its priority, whatever its slot held before" {
+  var kernel = Kernel(Options { core_count: 1, wait_limit: 1s })
+  var plain = kernel.install_built_in()
+  priorities = [Int.min_value(), -129, -128, -127, 0, 127, 128, Int.max_value()]
+  (first, second, third) = (each(priorities), each(priorities), each(-128, 1))
+  gone = kernel.spawn(edit plain, first)
+  neighbor = kernel.spawn(edit plain, third)
+  expect kernel.task(gone)?.priority == first
+  kernel.exit(gone, edit plain)
+  heir = kernel.spawn(edit plain, second)
+  expect kernel.task(heir)?.priority == second and kernel.task(neighbor)?.priority == third
+}
+
+test "a task can be queued and run on a core whose number doesn't fit in its slot" {
+  var kernel = Kernel(Options { core_count: 65_537, wait_limit: 1s })
+  core = each(65_534, 65_535, 65_536)
+  var puppet = kernel.install(Puppet { placement: core })
+  task = kernel.spawn(edit puppet)
+  expect kernel.task(task)?.core == core and kernel.cores[core].queued == 1
+
+  ticket = puppet.policy.tickets[0]
+  expect kernel.carry_out_choice(0, :run(ticket)) == :wrong_core(ticket)
+  expect kernel.carry_out_choice(core, :run(ticket)) is none
+  expect kernel.status(task) == :running(core) and kernel.cores[core].queued == 0
+  kernel.block(task, edit puppet)
+  expect kernel.cores[core].running is none
 }
 
 test "the clock neither goes back nor sticks at its end" {

@@ -31,99 +31,112 @@ pub data Core { running: TaskId? = none, queued: Size = 0 }
 
 pub type Status = with_built_in | with_policy(Ticket) | running(Size) | blocked | exited
 
-// A waiting task has the number of its latest ticket, which may have gone stale.
-type State = waiting(Int) | running | blocked | exited
-type Slot { task: Task, state: State, place: Place = Place { block: 0, offset: 0 } }
-
 // Returns none if the task has exited.
-pub fn Kernel.task(self, id: TaskId) -> Task? { (try @live_slot(id)).task }
+pub fn Kernel.task(self, id: TaskId) -> Task? {
+  if not @is_live(id) { return none }
+  if @slots.all[id.slot].state is :running { @running_task(id.slot) } else { @slots.task(id.slot) }
+}
 
 // Says who has a task.
 pub fn Kernel.status(self, id: TaskId) -> Status {
-  slot = @live_slot(id) else return :exited
-  match slot.state {
-    :waiting(_) => if @ticket_for(slot) is some(ticket) {
+  if not @is_live(id) { return :exited }
+  match @slots.all[id.slot].state {
+    :waiting(_) => if @ticket_for(id.slot) is some(ticket) {
       :with_policy(ticket)
     } else {
       :with_built_in
     }
-    :running => :running(slot.task.core)
+    :running => :running(@slots.core(id.slot))
     :blocked => :blocked
     :exited => :exited
   }
 }
 
-fn Kernel.live_slot(self, id: TaskId) -> read Slot? {
-  slot = try @slots.get(id.slot)
-  if slot.task.id == id and slot.state is not :exited { slot } else { none }
+inline fn Kernel.running_task(self, slot: u32) -> Task {
+  task = @slots.task(slot)
+  Task { ..task, cpu_time: task.cpu_time + (@now - task.since) }
 }
 
-fn Kernel.slot_of(self, id: TaskId) -> u32 fails Error {
-  if @live_slot(id) is none { fail :no_such_task(id) }
+inline fn Kernel.is_live(self, id: TaskId) -> Bool {
+  @slots.all.get(id.slot) is some(slot) and slot.number == id.number and slot.state is not :exited
+}
+
+inline fn Kernel.slot_of(self, id: TaskId) -> u32 fails Error {
+  if not @is_live(id) { fail :no_such_task(id) }
   id.slot
 }
 
 // Adds a blocked task, and returns its slot.
-fn Kernel.add_task(edit self, priority: Int) -> u32 fails Error {
-  if @vacant.is_empty() and @slots.size >= max_slots { fail :too_many_tasks }
+inline fn Kernel.add_task(edit self, priority: Int) -> u32 fails Error {
+  if @vacant.is_empty() and @slots.all.size >= max_slots { fail :too_many_tasks }
 
-  slot = @vacant.pop() else u32(@slots.size)
+  slot = @vacant.pop() else u32(@slots.all.size)
   core = @last_task_number % @cores.size
   @last_task_number += 1
-  task = Task { id: TaskId { slot, number: @last_task_number }, priority, core, since: @now }
-  if slot < @slots.size {
-    @slots[slot] = Slot { task, state: :blocked }
-  } else {
-    @slots.push(Slot { task, state: :blocked })
-  }
-
+  added = Slot { number: @last_task_number, since: @now }
+  if slot < @slots.all.size { @slots.all[slot] = added } else { @slots.all.push(added) }
+  @slots.set_core(slot, core)
+  @slots.set_priority(slot, priority)
   slot
 }
 
 // Starts the wait of a blocked task.
-fn Kernel.make_runnable<P: Policy>(edit self, slot: u32, edit installed: Installed<P>) {
-  require @slots[slot].state is :blocked
-
-  @slots[slot].state = :waiting(no_ticket)
-  @slots[slot].task.since = @now
-  @slots[slot].place = @line.push(slot)
-  if @in_charge is none { @backlog.add(@slots[slot].place) } else { @offer(slot, edit installed) }
+inline fn Kernel.make_runnable<P: Policy>(edit self, slot: u32, edit installed: Installed<P>) {
+  @begin_wait(slot)
+  if @in_charge is not none { @offer(slot, edit installed) }
 }
 
-// Moves a waiting task to an idle core.
-fn Kernel.start(edit self, slot: u32, core: Size) {
-  require @slots[slot].state is :waiting(_), @cores[core].running is none
+inline fn Kernel.begin_wait(edit self, slot: u32) {
+  require @slots.all[slot].state is :blocked
 
-  @end_wait(slot)
-  edit started = @slots[slot]
-  started.state = :running
-  started.task.core = core
-  started.task.since = @now
-  @cores[core].running = started.task.id
+  place = @line.push(slot)
+  edit waiter = @slots.all[slot]
+  waiter.state = :waiting(place.offset)
+  waiter.block = place.block
+  waiter.since = @now
+}
+
+// Puts a task that has just left the line on an idle core.
+inline fn Kernel.start(edit self, slot: u32, core: Size) {
+  require @slots.all[slot].state is :waiting(_), @cores[core].running is none
+
+  @slots.all[slot].state = :running
+  @slots.all[slot].since = @now
+  @cores[core].running = @slots.id(slot)
+  @slots.set_core(slot, core)
+}
+
+// Takes a running task off its core, and leaves it blocked.
+inline fn Kernel.stop(edit self, slot: u32, core: Size) {
+  edit stopped = @slots.all[slot]
+  stopped.cpu_time += @now - stopped.since
+  stopped.state = :blocked
+  stopped.since = @now
+  @cores[core].running = none
 }
 
 // Takes a task from whoever has it, and leaves it blocked.
-fn Kernel.suspend<P: Policy>(edit self, slot: u32, edit installed: Installed<P>) {
-  if @ticket_for(@slots[slot]) is some(ticket) {
-    installed.policy.withdraw(ticket, @slots[slot].task)
-  }
+inline fn Kernel.suspend<P: Policy>(edit self, slot: u32, edit installed: Installed<P>) {
+  match @slots.all[slot].state {
+    :running => @stop(slot, @slots.core(slot))
+    :waiting(_) => {
+      place = @place_of(slot)
+      if @ticket_for(slot) is some(ticket) {
+        installed.policy.withdraw(ticket, @slots.task(slot))
+        @cores[@slots.core(slot)].queued -= 1
+      } else if @in_charge is not none {
+        @backlog.remove(place, @line)
+      }
 
-  match @slots[slot].state {
-    :waiting(_) => @end_wait(slot)
-    :running => @cores[@slots[slot].task.core].running = none
-    :blocked | :exited => return
+      @line.remove(place)
+      @slots.all[slot].state = :blocked
+      @slots.all[slot].since = @now
+    }
+    :blocked | :exited => {}
   }
-
-  @slots[slot].state = :blocked
-  @slots[slot].task.since = @now
 }
 
-fn Kernel.end_wait(edit self, slot: u32) {
-  if @ticket_for(@slots[slot]) is none {
-    @backlog.remove(@slots[slot].place, @line)
-  } else {
-    @cores[@slots[slot].task.core].queued -= 1
-  }
-
-  @line.remove(@slots[slot].place)
+inline fn Kernel.place_of(self, slot: u32) -> Place {
+  :waiting(offset) = @slots.all[slot].state else panic("only a waiting task is in the line")
+  Place { block: @slots.all[slot].block, offset }
 }

@@ -63,6 +63,25 @@ pub inline fn WaitLine.remove(edit self, place: Place) {
   if live == 0 { @remove_block(place.block) }
 }
 
+// Removes the task at the front. `foresee` is given slots that are further back, as by
+// `look_ahead`.
+pub inline fn WaitLine.pop_first(edit self, foresee: fn(u32)) -> u32? {
+  block = @links[0].next
+  live = @links[block].live
+  if live == 0 { return none }
+
+  slot = @slots[block][live.trailing_zeros()]
+  rest = live & (live - 1)
+  @links[block].live = rest
+  @size -= 1
+  if rest == 0 {
+    @remove_block(block)
+    @look_ahead(@links[0].next, foresee)
+  }
+
+  slot
+}
+
 // Visits the slots of the second block behind this one, so that a caller that's going down the line
 // can prefetch their tasks.
 pub inline fn WaitLine.look_ahead(self, block: u32, visit: fn(u32)) {

@@ -28,21 +28,21 @@ Starvation is Shown {
 fn Kernel.watch(edit self) -> Starvation? {
   tested claim (result is not none)
     == ((old self).longest_waiter() is some(slot)
-      and @now > @slots[slot].task.since + @options.wait_limit)
+      and @now > @slots.all[slot].since + @options.wait_limit)
   tested claim if result is none { identical(self, old self) }
   tested claim if result is some(starvation) {
     @in_charge is none
       and @longest_waiter() == starvation.task.slot
-      and @slots[starvation.task.slot].task.id == starvation.task
+      and @slots.id(starvation.task.slot) == starvation.task
       and if old @in_charge is not none { @report.last_fallback == starvation }
   }
 
-  longest = @slots[try @longest_waiter()]
-  waited = @now - longest.task.since
+  longest = try @longest_waiter()
+  waited = @now - @slots.all[longest].since
   if waited <= @options.wait_limit { return none }
 
   starvation = Starvation {
-    task: longest.task.id,
+    task: @slots.id(longest),
     waited,
     at: @now,
     replaced: @in_charge,
@@ -50,8 +50,7 @@ fn Kernel.watch(edit self) -> Starvation? {
   }
 
   if @in_charge is not none {
-    @recall_tickets()
-    @in_charge = none
+    @put_in_charge(none)
     @report.last_fallback = starvation
   }
 

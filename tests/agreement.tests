@@ -40,10 +40,28 @@ test "the kernel agrees with the plain one, and every runnable task has one owne
     batch_size: 1 + rng.below(3),
   }
 
+  compare(options, rng, first_tasks: 0, steps: 150)
+}
+
+test "the kernel agrees with the plain one when its line has several blocks" (seed: Int) {
+  var rng = random.new(seed)
+  options = Options {
+    core_count: 1 + rng.below(8),
+    wait_limit: rng.below(40) * 1ms,
+    time_slice: rng.below(2) * 1ms,
+    batch_size: 1 + rng.below(40),
+  }
+
+  first_tasks = 30 + rng.below(50)
+  compare(options, rng, first_tasks, steps: 60)
+}
+
+fn compare(options: Options, rng: random.Rng, first_tasks: Size, steps: Size) {
   var kernel = Kernel(options)
   puppet = kernel.install(Puppet {})
   var pair = Pair { kernel, puppet, plain: PlainKernel { options, in_charge: 1 }, rng }
-  for _ in 0..150 {
+  for _ in 0..first_tasks { pair.act(:spawn) }
+  for _ in 0..steps {
     pair.act(actions[pair.rng.below(actions.size)])
     pair.expect_agreement()
     expect_one_owner(pair.kernel, pair.plain.tasks.map(task => task.id))

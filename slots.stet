@@ -1,0 +1,78 @@
+// How tasks are stored. A busy kernel spends most of its time fetching tasks from memory, so a slot
+// is kept to 40 bytes.
+
+part of scheduling
+
+// A waiting task has its offset in a block of the wait line.
+type State = waiting(Offset) | running | blocked | exited
+
+// A slot has one of these in place of a value that doesn't fit, which is then in a list beside it.
+const wide_core: u16 = 0xffff
+const wide_priority: i8 = -128
+
+type Slot {
+  number: Int,
+
+  // The number of its latest ticket, which only counts while it waits, and may have gone stale.
+  ticket: Int = no_ticket,
+  since: Span,
+
+  // This leaves out the time since it last started, if it's still running.
+  cpu_time: Duration = 0s,
+  block: u32 = 0,
+  core: u16 = 0,
+  priority: i8 = 0,
+  state: State = :blocked,
+}
+
+type Slots {
+  all: List<Slot> = [],
+
+  // These are indexed by slot, and stay empty until they're needed.
+  wide_cores: List<Size> = [],
+  wide_priorities: List<Int> = [],
+}
+
+inline fn Slots.id(self, slot: u32) -> TaskId { TaskId { slot, number: @all[slot].number } }
+
+inline fn Slots.core(self, slot: u32) -> Size {
+  core = @all[slot].core
+  if core == wide_core { @wide_cores[slot] } else { core }
+}
+
+inline fn Slots.set_core(edit self, slot: u32, core: Size) {
+  if core < wide_core {
+    @all[slot].core = u16(core)
+  } else {
+    @all[slot].core = wide_core
+    set_wide(edit @wide_cores, slot, core)
+  }
+}
+
+inline fn Slots.priority(self, slot: u32) -> Int {
+  priority = @all[slot].priority
+  if priority == wide_priority { @wide_priorities[slot] } else { priority }
+}
+
+inline fn Slots.set_priority(edit self, slot: u32, priority: Int) {
+  narrow = i8.of(priority) else wide_priority
+  @all[slot].priority = narrow
+  if narrow == wide_priority { set_wide(edit @wide_priorities, slot, priority) }
+}
+
+fn set_wide<T: Plain>(edit values: List<T>, slot: u32, value: T) {
+  hint.no_inline()
+  if slot >= values.size { values.grow_to(Int(slot) + 1, value) }
+  values[slot] = value
+}
+
+// Returns a task that isn't running, or a running one as it was when it started.
+inline fn Slots.task(self, slot: u32) -> Task {
+  Task {
+    id: @id(slot),
+    priority: @priority(slot),
+    core: @core(slot),
+    since: @all[slot].since,
+    cpu_time: @all[slot].cpu_time,
+  }
+}
