@@ -31,6 +31,10 @@ pub trait Policy {
 
   // Tells the policy that its last answer was invalid, and wasn't carried out.
   refused(edit self, _refusal: Refusal) {}
+
+  // After a pick for this core, gives the slot of a task that's likely to be picked before long, so
+  // that the kernel can prefetch it. The answer only affects speed.
+  upcoming_slot(self, _core: Size) -> u32? { none }
 }
 
 // Counts a kernel's calls of `install`, from 1.

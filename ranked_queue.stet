@@ -56,6 +56,10 @@ pub inline fn RankedQueue.pop(edit self) -> Ticket? {
   Ticket { number, task: first.value }
 }
 
+pub inline fn RankedQueue.later_slot(self) -> u32? {
+  (try @lanes.get(@first_busy)).queue.later_slot()
+}
+
 // Returns the position of a rank's lane, which is added if there's room.
 inline fn RankedQueue.lane_for(edit self, rank: Int) -> Size? {
   guess = @guesses[rank & (max_lanes - 1)]

@@ -182,6 +182,7 @@ fn Kernel.schedule<P: Policy>(edit self, edit installed: Installed<P>) {
 // Finds a task for an idle core.
 inline fn Kernel.fill<P: Policy>(edit self, core: Size, edit installed: Installed<P>) {
   choice = installed.policy.pick(core, @cores)
+  if installed.policy.upcoming_slot(core) is some(slot) { @slots.all.prefetch(slot) }
   if @carry_out_choice(core, choice) is some(fault) { @refuse(core, fault, edit installed) }
 
   // The built-in policy runs its longest waiter. It never takes one of the other policy's tasks,

@@ -72,9 +72,21 @@ pub fn TicketQueue.remove(edit self, number: Int, since: Span) {
 }
 
 pub inline fn TicketQueue.pop(edit self) -> Ticket? {
-  edit front = @runs[@leader].front
-  if front.live != 0 and front.first_turn().0 < @others_since { return front.pop() }
+  edit run = @runs[@leader]
+  if run.front.live != 0 and run.front.first_turn().0 < @others_since { return run.pop() }
   @pop_from_any()
+}
+
+// Guesses the slot of the task whose ticket is first.
+pub inline fn TicketQueue.next_slot(self) -> u32? {
+  front = @runs[@leader].front
+  front.slot_at(front.live.trailing_zeros())
+}
+
+// Guesses the slot of a task whose ticket is a chunk's length from the front.
+pub inline fn TicketQueue.later_slot(self) -> u32? {
+  run = @runs[@leader]
+  (try run.middle.first()).slot_at(run.front.live.trailing_zeros())
 }
 
 fn TicketQueue.add_outside_chunk(edit self, ticket: Ticket, since: Int) {
@@ -146,7 +158,7 @@ fn TicketQueue.pop_from_any(edit self) -> Ticket? {
   stray = @strays.first()?.key else no_turn
   @leader = Int(turns[1] < turns[0])
   @others_since = min(turns[1 - @leader].0, stray.0)
-  if turns[@leader] < stray { return @runs[@leader].front.pop() }
+  if turns[@leader] < stray { return @runs[@leader].pop() }
 
   first = try @strays.pop_first()
   Ticket { number: first.key.1, task: first.value }
@@ -169,17 +181,26 @@ inline fn Run.append(edit self, ticket: Ticket, since: Int) -> Bool {
 
 // Brings the run's first ticket into `front`, and returns its turn.
 inline fn Run.first_turn(edit self) -> Turn {
-  if @front.live == 0 {
-    if @middle.pop_front() is some(next) {
-      @front = next
-      if @middle.first() is some(later) { later.prefetch() }
-    } else {
-      swap(edit @front, edit @back)
-      @back_used = chunk_size
-    }
-  }
-
+  if @front.live == 0 { @advance() }
   if @front.live == 0 { no_turn } else { @front.first_turn() }
+}
+
+inline fn Run.pop(edit self) -> Ticket {
+  ticket = @front.pop()
+  if @front.live == 0 { @advance() }
+  ticket
+}
+
+// Replaces an empty front chunk with the next one.
+fn Run.advance(edit self) {
+  hint.no_inline()
+  if @middle.pop_front() is some(next) {
+    @front = next
+    if @middle.get(1) is some(later) { later.prefetch() }
+  } else {
+    swap(edit @front, edit @back)
+    @back_used = chunk_size
+  }
 }
 
 inline fn Chunk.first_turn(self) -> Turn {
@@ -187,6 +208,8 @@ inline fn Chunk.first_turn(self) -> Turn {
   entries = @entries else panic("a chunk with a ticket has entries")
   (@since + entries.rest[at].since_offset, @number + entries.number_offsets[at])
 }
+
+inline fn Chunk.slot_at(self, at: Int) -> u32? { (try @entries).rest.get(at)?.slot }
 
 inline fn Chunk.pop(edit self) -> Ticket {
   at = @live.trailing_zeros()
