@@ -14,6 +14,9 @@ const chunk_size = 32
 // A chunk with fewer tickets than this isn't worth its memory, so they move to the sorted map.
 const min_chunk_tickets = 4
 
+// Finding a ticket means waiting for memory, so removals are saved up and wait for it together.
+const max_removals = 16
+
 // When a task began to wait, in microseconds, and its ticket's number.
 pub type Turn = (Int, Int)
 
@@ -49,6 +52,9 @@ pub type TicketQueue {
   others_since: Int = no_turn.0,
   runs: [Run; 2] = [Run {}, Run {}],
   strays: SortedMap<Turn, TaskId> = SortedMap(),
+
+  // These turns are still to be removed. None is earlier than `others_since`.
+  removals: List<Turn> = [],
 }
 
 pub fn TicketQueue.new() -> TicketQueue { TicketQueue {} }
@@ -67,8 +73,11 @@ pub inline fn TicketQueue.add(edit self, ticket: Ticket, since: Span) {
 }
 
 // Removes the ticket that has this turn, if there is one.
-pub fn TicketQueue.remove(edit self, number: Int, since: Span) {
-  @remove_turn(since.micros(), number)
+pub inline fn TicketQueue.remove(edit self, number: Int, since: Span) {
+  if number > @last_number { return }
+  @removals.push((since.micros(), number))
+  @others_since = min(@others_since, since.micros())
+  if @removals.size == max_removals { @finish_removals() }
 }
 
 pub inline fn TicketQueue.pop(edit self) -> Ticket? {
@@ -113,40 +122,60 @@ fn TicketQueue.add_outside_chunk(edit self, ticket: Ticket, since: Int) {
 // A kernel's numbers only rise, but a policy that wraps another may queue an old ticket.
 fn TicketQueue.add_again(edit self, ticket: Ticket, since: Int) {
   hint.no_inline()
+  @finish_removals()
   @remove_turn(since, ticket.number)
   @others_since = min(@others_since, since)
   _ = @strays.put((since, ticket.number), ticket.task)
 }
 
+fn TicketQueue.finish_removals(edit self) {
+  hint.no_inline()
+  var guesses = [0; max_removals]
+  for index, (since, number) in @removals {
+    run = @runs[@likely_run(since)]
+    guesses[index] = run.middle_position(number)
+    if run.middle.get(guesses[index]) is some(chunk) { chunk.prefetch_numbers() }
+  }
+
+  for index in 0..@removals.size {
+    (since, number) = @removals[index]
+    if not @remove_from_middle(@likely_run(since), guesses[index], since, number) {
+      @remove_turn(since, number)
+    }
+  }
+
+  @removals.clear()
+}
+
+inline fn TicketQueue.likely_run(self, since: Int) -> Size { Int(since <= @runs[1].last_since) }
+
 fn TicketQueue.remove_turn(edit self, since: Int, number: Int) {
-  likely = Int(since <= @runs[1].last_since)
+  hint.no_inline()
+  likely = @likely_run(since)
   for index in [likely, 1 - likely] {
-    if @remove_from_run(index, since, number) { return }
+    if @runs[index].front.remove(since, number)
+        or @runs[index].back.remove(since, number)
+        or @remove_from_middle(index, @runs[index].middle_position(number), since, number) {
+      return
+    }
   }
 
   _ = @strays.remove((since, number))
 }
 
-inline fn TicketQueue.remove_from_run(edit self, index: Size, since: Int, number: Int) -> Bool {
-  edit run = @runs[index]
-  if number >= run.back.number and run.back.live != 0 { return run.back.remove(since, number) }
-  if run.middle.is_empty() or number < run.middle[0].number {
-    return run.front.remove(since, number)
-  }
-
-  // This is a binary search with no branch to mispredict.
-  var at = 0, left = run.middle.size
-  while left > 1 {
-    half = left / 2
-    at += half * Int(run.middle[at + half].number <= number)
-    left -= half
-  }
-
-  if not run.middle[at].remove(since, number) { return false }
-  if run.middle[at].live.count_ones() < min_chunk_tickets {
-    var sparse = run.middle.remove(at)
-    @others_since = min(@others_since, sparse.since)
-    sparse.empty_into(edit @strays)
+inline fn TicketQueue.remove_from_middle(
+  edit self,
+  run: Size,
+  at: Size,
+  since: Int,
+  number: Int,
+) -> Bool {
+  edit chunk = @runs[run].middle.get(at) else return false
+  if not chunk.remove(since, number) { return false }
+  if chunk.live.count_ones() < min_chunk_tickets {
+    @others_since = min(@others_since, chunk.since)
+    chunk.empty_into(edit @strays)
+    @runs[run].middle.remove(at)
   }
 
   true
@@ -154,6 +183,7 @@ inline fn TicketQueue.remove_from_run(edit self, index: Size, since: Int, number
 
 fn TicketQueue.pop_from_any(edit self) -> Ticket? {
   hint.no_inline()
+  if not @removals.is_empty() { @finish_removals() }
   turns = [@runs[0].first_turn(), @runs[1].first_turn()]
   stray = @strays.first()?.key else no_turn
   @leader = Int(turns[1] < turns[0])
@@ -177,6 +207,19 @@ inline fn Run.append(edit self, ticket: Ticket, since: Int) -> Bool {
   @back_used = at + 1
   @last_since = since
   true
+}
+
+// Returns the position of the only chunk in `middle` that could have this number. It's a binary
+// search with no branch to mispredict.
+inline fn Run.middle_position(self, number: Int) -> Size {
+  var at = 0, left = @middle.size
+  while left > 1 {
+    half = left / 2
+    at += half * Int(@middle[at + half].number <= number)
+    left -= half
+  }
+
+  at
 }
 
 // Brings the run's first ticket into `front`, and returns its turn.
@@ -247,6 +290,11 @@ fn Chunk.empty_into(edit self, edit strays: SortedMap<Turn, TaskId>) {
 
 inline fn Chunk.prefetch(self) {
   entries = @entries else return
-  for at in 0..chunk_size by 16 { entries.number_offsets.prefetch(at) }
+  @prefetch_numbers()
   for at in 0..chunk_size by 4 { entries.rest.prefetch(at) }
+}
+
+inline fn Chunk.prefetch_numbers(self) {
+  entries = @entries else return
+  for at in [0, chunk_size / 2, chunk_size - 1] { entries.number_offsets.prefetch(at) }
 }

@@ -85,6 +85,7 @@ test "a queue that's thinned out gives up its chunks" {
     if number % chunk_size != 0 { pair.remove(0s, number) }
   }
 
+  pair.pop()
   expect pair.queue.runs.all(run => run.middle.is_empty())
   pair.drain()
 }
