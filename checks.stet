@@ -32,7 +32,7 @@ Refusal is Shown {
 
 // Queues a task where the policy said to. If there's no such core, it stays on its last one.
 inline fn Kernel.carry_out_placement(edit self, slot: u32, core: Int) -> Fault? {
-  require @slots.all[slot].state is :waiting(_)
+  require @slots.all[slot].is_waiting()
   tested claim (result is none) == (0 <= core < old @cores.size)
   tested claim if result is none { @slots.core(slot) == core } else { identical(self, old self) }
 
@@ -55,19 +55,28 @@ inline fn Kernel.carry_out_choice(edit self, core: Size, choice: Choice) -> Faul
   }
 
   (:run(ticket) | :steal(ticket)) = choice else return none
-  if not 1 <= ticket.number <= @last_ticket { return :unknown_ticket(ticket) }
-  if not @is_good(ticket) { return :stale_ticket(ticket) }
+  if not @is_good(ticket) {
+    hint.cold_path()
+    is_issued = 1 <= ticket.number <= @last_ticket
+    return if is_issued { :stale_ticket(ticket) } else { :unknown_ticket(ticket) }
+  }
 
   slot = ticket.task.slot
-  if choice is :run(_) and @slots.core(slot) != core { return :wrong_core(ticket) }
-  @cores[@slots.core(slot)].queued -= 1
-  @line.remove(@place_of(slot))
+  queued_on = @slots.core(slot)
+  if choice is :run(_) and queued_on != core { return :wrong_core(ticket) }
+  place = @place_of(slot)
+  @cores[queued_on].queued -= 1
   @start(slot, core)
+  @line.remove(place)
   none
 }
 
 inline fn Kernel.is_good(self, ticket: Ticket) -> Bool {
-  ticket.task.slot < @slots.all.size and @ticket_for(ticket.task.slot) == ticket
+  @slots.all.get(ticket.task.slot) is some(slot)
+    and slot.is_waiting()
+    and slot.number == ticket.task.number
+    and slot.ticket == ticket.number
+    and ticket.number > @last_void_ticket
 }
 
 fn Kernel.refuse<P: Policy>(edit self, core: Size, fault: Fault, edit installed: Installed<P>) {
@@ -91,6 +100,6 @@ spec fn Kernel.is_current(self, ticket: Ticket) -> Bool {
   @last_void_ticket < ticket.number <= @last_ticket
     and @slots.all.get(ticket.task.slot) is some(slot)
     and slot.number == ticket.task.number
-    and slot.state is :waiting(_)
+    and slot.is_waiting()
     and slot.ticket == ticket.number
 }

@@ -4,19 +4,18 @@
 // which are the backlog. So one comparison says who has a task, and voiding every ticket at once
 // moves all of them to the built-in policy. A handover then moves the backlog to the new policy a
 // batch at a time, while the built-in policy runs it on any core that would otherwise be idle.
+//
+// The backlog is one unbroken stretch of the wait line, which starts at the line's cursor. Tasks
+// that have been handed over are ahead of it, and those that became runnable since the policy was
+// installed are behind it.
 
 part of scheduling
 
 // What a task has in place of a ticket's number until it's offered to a policy.
 const no_ticket = 0
 
-// The backlog is one unbroken stretch of the wait line. Tasks that have been handed over are ahead
-// of it, and those that became runnable since the policy was installed are behind it. It's
-// left empty while the built-in policy is in charge, since there's nothing to hand over.
-type Backlog { first: Place? = none, size: Size = 0 }
-
 // How many tasks are still to be handed over to the policy in charge.
-pub fn Kernel.handover_left(self) -> Size { @backlog.size }
+pub fn Kernel.handover_left(self) -> Size { @backlog }
 
 // Hands over one batch, longest waiters first. Each tick does this too, so call it only to finish a
 // handover sooner.
@@ -28,25 +27,19 @@ pub fn Kernel.hand_over<P: Policy>(edit self, edit installed: Installed<P>) fail
 // A task keeps its place in the line and the time when it began to wait, or else frequent swaps
 // would hide starvation.
 fn Kernel.hand_over_batch<P: Policy>(edit self, edit installed: Installed<P>) {
-  for _ in 0..min(@options.batch_size, @handover_left()) {
-    place = @backlog.first else panic("a backlog that isn't empty has a first task")
-    @backlog.remove(place, @line)
-    @look_ahead(place)
-    @offer(@line.slot_at(place), edit installed)
-  }
+  for _ in 0..min(@options.batch_size, @backlog) { @offer(@take_from_backlog(), edit installed) }
 }
 
-// Prefetches tasks that are further down the backlog, if its front has moved on to another block.
-inline fn Kernel.look_ahead(self, last_taken: Place) {
-  if @backlog.first is some(next) and next.block != last_taken.block {
-    @line.look_ahead(next.block, slot => @slots.all.prefetch(slot))
-  }
+// Returns the backlog's longest waiter, which stays in the line.
+inline fn Kernel.take_from_backlog(edit self) -> u32 {
+  @backlog -= 1
+  @line.step(later => @slots.all.prefetch(later))
 }
 
 // Returns the ticket that the policy in charge has for a task, if it has the task.
 inline fn Kernel.ticket_for(self, slot: u32) -> Ticket? {
   Slot { ticket: number, state, .. } = @slots.all[slot]
-  if state is not :waiting(_) or number <= @last_void_ticket { return none }
+  if state >= running or number <= @last_void_ticket { return none }
   Ticket { number, task: @slots.id(slot) }
 }
 
@@ -55,22 +48,19 @@ inline fn Kernel.ticket_for(self, slot: u32) -> Ticket? {
 fn Kernel.put_in_charge(edit self, policy: PolicyId?) {
   @last_void_ticket = @last_ticket
   @in_charge = policy
-  @backlog = if policy is none {
-    Backlog {}
-  } else {
-    Backlog { first: @line.first(), size: @line.size }
-  }
-
+  @backlog = if policy is none { 0 } else { @line.size }
+  @line.rewind()
   for edit core in @cores { core.queued = 0 }
 }
 
 // Gives the policy in charge a waiting task that isn't in the backlog.
 inline fn Kernel.offer<P: Policy>(edit self, slot: u32, edit installed: Installed<P>) {
-  require @in_charge is not none, @slots.all[slot].state is :waiting(_)
+  require @slots.all[slot].is_waiting()
 
   var task = @slots.task(slot)
   wanted = installed.policy.place(task, @cores)
   if @carry_out_placement(slot, wanted) is some(fault) {
+    hint.cold_path()
     @refuse(task.core, fault, edit installed)
   } else {
     task.core = wanted
@@ -81,12 +71,4 @@ inline fn Kernel.offer<P: Policy>(edit self, slot: u32, edit installed: Installe
   @slots.all[slot].ticket = number
   @cores[task.core].queued += 1
   installed.policy.enqueue(Ticket { number, task: task.id }, task)
-}
-
-// Removes a task, which has to be in the line still.
-inline fn Backlog.remove(edit self, place: Place, line: WaitLine) {
-  @size -= 1
-  if @first == place {
-    @first = if @size == 0 { none } else { line.after(place) }
-  }
 }

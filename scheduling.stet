@@ -7,7 +7,7 @@ pub module
 part tasks, slots, policy, checks, handover, watch
 
 import hint
-import ./wait_line { Offset, Place, WaitLine }
+import ./wait_line { Place, WaitLine, block_size }
 
 // This is the longest Duration. Past it the clock would stand still.
 const end_of_time = (1 << 60) * 1us
@@ -71,7 +71,9 @@ pub type Kernel {
   vacant: List<u32> = [],
   last_task_number: Int = 0,
   line: WaitLine = WaitLine(),
-  backlog: Backlog = Backlog {},
+
+  // How many tasks are still to be handed over. It's 0 while the built-in policy is in charge.
+  backlog: Size = 0,
   last_policy: PolicyId = 0,
   last_ticket: Int = no_ticket,
 
@@ -80,14 +82,14 @@ pub type Kernel {
 }
   // A task's state names its one owner, and the cores agree with it.
   tested claim every index, slot in @slots.all {
-    if slot.state is :running {
+    if slot.state == running {
       @cores.get(@slots.core(u32(index))) is some(core) and core.running == @slots.id(u32(index))
     }
   }
   tested claim every index, core in @cores {
     if core.running is some(id) {
       @slots.all.get(id.slot) is some(slot)
-        and slot.state is :running
+        and slot.state == running
         and slot.number == id.number
         and @slots.core(id.slot) == index
     }
@@ -95,7 +97,7 @@ pub type Kernel {
   tested claim @slots.all.size <= max_slots
   // A new task never overwrites a live one.
   tested claim every index in @vacant {
-    @slots.all.get(index) is some(slot) and slot.state is :exited
+    @slots.all.get(index) is some(slot) and slot.state == exited
   }
   tested claim every j in 0..@vacant.size {
     every i in 0..j { @vacant[i] != @vacant[j] }
@@ -122,7 +124,7 @@ pub fn Kernel.spawn<P: Policy>(edit self, edit installed: Installed<P>, priority
 pub fn Kernel.wake<P: Policy>(edit self, id: TaskId, edit installed: Installed<P>) fails Error {
   @check_supplied(installed.id)
   slot = @slot_of(id)
-  if @slots.all[slot].state is :blocked { @make_runnable(slot, edit installed) }
+  if @slots.all[slot].state == blocked { @make_runnable(slot, edit installed) }
 }
 
 // Takes a task off its core or out of its queue until it's woken.
@@ -137,7 +139,7 @@ pub fn Kernel.exit<P: Policy>(edit self, id: TaskId, edit installed: Installed<P
   @check_supplied(installed.id)
   slot = @slot_of(id)
   @suspend(slot, edit installed)
-  @slots.all[slot].state = :exited
+  @slots.all[slot].state = exited
   @vacant.push(slot)
 }
 
@@ -183,16 +185,23 @@ fn Kernel.schedule<P: Policy>(edit self, edit installed: Installed<P>) {
 inline fn Kernel.fill<P: Policy>(edit self, core: Size, edit installed: Installed<P>) {
   choice = installed.policy.pick(core, @cores)
   if installed.policy.upcoming_slot(core) is some(slot) { @slots.all.prefetch(slot) }
-  if @carry_out_choice(core, choice) is some(fault) { @refuse(core, fault, edit installed) }
-
-  // The built-in policy runs its longest waiter. It never takes one of the other policy's tasks,
-  // since that policy would be left holding a stale ticket through no fault of its own.
-  if @cores[core].running is none and @backlog.first is some(place) {
-    slot = @line.slot_at(place)
-    @backlog.remove(place, @line)
-    @line.remove(place)
-    @start(slot, core)
+  if @carry_out_choice(core, choice) is some(fault) {
+    hint.cold_path()
+    @refuse(core, fault, edit installed)
+  } else if choice is not :idle {
+    return
   }
+
+  if @backlog > 0 { @fill_from_backlog(core) }
+}
+
+// The built-in policy runs its longest waiter. It never takes one of the other policy's tasks,
+// since that policy would be left holding a stale ticket through no fault of its own.
+fn Kernel.fill_from_backlog(edit self, core: Size) {
+  hint.no_inline()
+  slot = @take_from_backlog()
+  @line.remove(@place_of(slot))
+  @start(slot, core)
 }
 
 // The built-in policy has every waiting task, so its queue is the line.

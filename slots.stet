@@ -3,8 +3,13 @@
 
 part of scheduling
 
-// A waiting task has its offset in a block of the wait line.
-type State = waiting(Offset) | running | blocked | exited
+// Each state below `running` is that of a waiting task, and gives its offset in its block of the
+// wait line. A variant would take a second byte, and so make a slot 48.
+type State = u8
+
+const running: State = block_size
+const blocked: State = block_size + 1
+const exited: State = block_size + 2
 
 // A slot has one of these in place of a value that doesn't fit, which is then in a list beside it.
 const wide_core: u16 = 0xffff
@@ -22,8 +27,10 @@ type Slot {
   block: u32 = 0,
   core: u16 = 0,
   priority: i8 = 0,
-  state: State = :blocked,
+  state: State = blocked,
 }
+
+inline fn Slot.is_waiting(self) -> Bool { @state < running }
 
 type Slots {
   all: List<Slot> = [],
@@ -37,13 +44,16 @@ inline fn Slots.id(self, slot: u32) -> TaskId { TaskId { slot, number: @all[slot
 
 inline fn Slots.core(self, slot: u32) -> Size {
   core = @all[slot].core
-  if core == wide_core { @wide_cores[slot] } else { core }
+  if core != wide_core { return core }
+  hint.cold_path()
+  @wide_cores[slot]
 }
 
 inline fn Slots.set_core(edit self, slot: u32, core: Size) {
   if core < wide_core {
     @all[slot].core = u16(core)
   } else {
+    hint.cold_path()
     @all[slot].core = wide_core
     set_wide(edit @wide_cores, slot, core)
   }
@@ -51,7 +61,9 @@ inline fn Slots.set_core(edit self, slot: u32, core: Size) {
 
 inline fn Slots.priority(self, slot: u32) -> Int {
   priority = @all[slot].priority
-  if priority == wide_priority { @wide_priorities[slot] } else { priority }
+  if priority != wide_priority { return priority }
+  hint.cold_path()
+  @wide_priorities[slot]
 }
 
 inline fn Slots.set_priority(edit self, slot: u32, priority: Int) {

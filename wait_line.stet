@@ -7,51 +7,52 @@
 import hint
 
 // A block's `live` has a bit for each of its slots.
-const block_size = 32
+pub const block_size = 32
 
-// Block 0 holds no task and closes the ring, so that neither end of the line is a special case.
-// Every other block in the ring holds at least one.
-type Links { live: u32 = 0, previous: u32 = 0, next: u32 = 0 }
+const all_bits: u32 = 0xffff_ffff
+
+// A slot's bit is set until its task leaves, so also before one has come. A block is removed when
+// its last bit is cleared, which never happens to the back one, since that always has room.
+type Links { live: u32 = all_bits, previous: u32 = 0, next: u32 = 0 }
 
 pub type Offset = u8 where it < block_size
 
 // Where a task is in the line. It doesn't change while the task waits.
 pub data Place { block: u32, offset: Offset }
 
+// A position in the line: a block, and a bit for each of its slots that's still to be passed.
+type Cursor { block: u32 = 0, ahead: u32 = all_bits }
+
 pub type WaitLine {
   links: List<Links> = [Links {}],
   slots: List<[u32; block_size]> = [[0; block_size]],
+  front: u32 = 0,
 
-  // How many of the last block's slots have been used.
-  last_used: Size = block_size,
-
-  // The blocks that are outside the ring, linked by `next` and ended by 0.
-  spare: u32 = 0,
+  // Where the next task goes.
+  back: Place = Place { block: 0, offset: 0 },
+  cursor: Cursor = Cursor {},
+  spare_blocks: List<u32> = [],
   pub readonly size: Size = 0,
 }
 
 pub fn WaitLine.new() -> WaitLine { WaitLine {} }
 
-pub inline fn WaitLine.first(self) -> Place? { @first_in(@links[0].next) }
-
-pub inline fn WaitLine.slot_at(self, place: Place) -> u32 { @slots[place.block][place.offset] }
-
-// Returns the place behind one that's in the line.
-pub inline fn WaitLine.after(self, place: Place) -> Place? {
-  links = @links[place.block]
-  later = links.live & (u32(0xffff_fffe) <<% place.offset)
-  if later == 0 { return @first_in(links.next) }
-  Place { block: place.block, offset: Offset(later.trailing_zeros()) }
+pub inline fn WaitLine.first(self) -> u32? {
+  if @size == 0 { none } else { @slots[@front][@links[@front].live.trailing_zeros()] }
 }
 
 // Adds a slot at the back.
 pub inline fn WaitLine.push(edit self, slot: u32) -> Place {
-  if @last_used >= block_size { @add_block() }
-  place = Place { block: @links[0].previous, offset: Offset(@last_used) }
-  @last_used += 1
-  @size += 1
-  @links[place.block].live |= u32(1) << place.offset
+  place = @back
   @slots[place.block][place.offset] = slot
+  @size += 1
+  if place.offset < block_size - 1 {
+    @back.offset = place.offset + 1
+  } else {
+    hint.cold_path()
+    @add_block()
+  }
+
   place
 }
 
@@ -60,68 +61,86 @@ pub inline fn WaitLine.remove(edit self, place: Place) {
   live = @links[place.block].live & ~(u32(1) << place.offset)
   @links[place.block].live = live
   @size -= 1
-  if live == 0 { @remove_block(place.block) }
+  if live == 0 {
+    hint.cold_path()
+    @remove_block(place.block)
+  }
 }
 
-// Removes the task at the front. `foresee` is given slots that are further back, as by
-// `look_ahead`.
+// Removes the task at the front. Now and then `foresee` is given the slots of tasks that are
+// further back, so that it can prefetch them.
 pub inline fn WaitLine.pop_first(edit self, foresee: fn(u32)) -> u32? {
-  block = @links[0].next
-  live = @links[block].live
-  if live == 0 { return none }
+  if @size == 0 { return none }
 
+  block = @front
+  live = @links[block].live
   slot = @slots[block][live.trailing_zeros()]
   rest = live & (live - 1)
   @links[block].live = rest
   @size -= 1
   if rest == 0 {
+    hint.cold_path()
     @remove_block(block)
-    @look_ahead(@links[0].next, foresee)
+    @look_ahead(@front, foresee)
   }
 
   slot
 }
 
-// Visits the slots of the second block behind this one, so that a caller that's going down the line
-// can prefetch their tasks.
-pub inline fn WaitLine.look_ahead(self, block: u32, visit: fn(u32)) {
-  ahead = @links[@links[block].next].next
-  @slots.prefetch(@links[ahead].next)
-  var live = @links[ahead].live
+// Puts the cursor before the first task. It keeps its position as tasks join and leave.
+pub fn WaitLine.rewind(edit self) { @cursor = Cursor { block: @front } }
+
+// Moves the cursor past the next task, which has to exist, and returns its slot. `foresee` is as in
+// `pop_first`.
+pub inline fn WaitLine.step(edit self, foresee: fn(u32)) -> u32 {
+  var block = @cursor.block
+  var ahead = @cursor.ahead & @links[block].live
+  if ahead == 0 {
+    hint.cold_path()
+    block = @links[block].next
+    ahead = @links[block].live
+    @cursor.block = block
+    @look_ahead(block, foresee)
+  }
+
+  @cursor.ahead = ahead & (ahead - 1)
+  @slots[block][ahead.trailing_zeros()]
+}
+
+// Visits the slots of the second block behind this one.
+fn WaitLine.look_ahead(self, block: u32, visit: fn(u32)) {
+  hint.no_inline()
+  next = @links[block].next
+  if block == @back.block or next == @back.block { return }
+
+  later = @links[next].next
+  @slots.prefetch(@links[later].next)
+  slots = @slots[later]
+  var live = @links[later].live
   while live != 0 {
-    visit(@slots[ahead][live.trailing_zeros()])
+    visit(slots[live.trailing_zeros()])
     live &= live - 1
   }
 }
 
-inline fn WaitLine.first_in(self, block: u32) -> Place? {
-  live = @links[block].live
-  if live == 0 { none } else { Place { block, offset: Offset(live.trailing_zeros()) } }
-}
-
 fn WaitLine.add_block(edit self) {
   hint.no_inline()
-  if @spare == 0 {
-    @spare = u32(@links.size)
+  block = @spare_blocks.pop() else u32(@links.size)
+  if block == @links.size {
     @links.push(Links {})
     @slots.push([0; block_size])
   }
 
-  block = @spare
-  last = @links[0].previous
-  @spare = @links[block].next
-  @links[block] = Links { previous: last }
-  @links[last].next = block
-  @links[0].previous = block
-  @last_used = 0
+  @links[block] = Links { previous: @back.block }
+  @links[@back.block].next = block
+  @back = Place { block, offset: 0 }
 }
 
 fn WaitLine.remove_block(edit self, block: u32) {
   hint.no_inline()
   Links { previous, next, .. } = @links[block]
-  @links[previous].next = next
+  if block == @front { @front = next } else { @links[previous].next = next }
   @links[next].previous = previous
-  @links[block].next = @spare
-  @spare = block
-  if next == 0 { @last_used = block_size }
+  if block == @cursor.block { @cursor = Cursor { block: next } }
+  @spare_blocks.push(block)
 }

@@ -1,29 +1,39 @@
 import random
 
-fn WaitLine.list(self) -> List<u32> {
-  var slots = List<u32>(), cursor = @first()
-  while cursor is some(place) {
-    slots.push(@slot_at(place))
-    cursor = @after(place)
-  }
-
-  slots
+fn WaitLine.list(take self) -> List<u32> {
+  @rewind()
+  List.filled_by(@size, _ => @step(_ => {}))
 }
 
-// Each slot joins the line if it's outside, and otherwise leaves.
+// Each slot joins the line if it's outside, and otherwise leaves. After every third one, the cursor
+// steps or rewinds, or the first task leaves.
 fn expect_agreement(slots: [u32]) {
-  var line = WaitLine(), model = List<u32>(), places = Map<u32, Place>(), peak = 0
-  for slot in slots {
+  var line = WaitLine(), places = Map<u32, Place>()
+  var model = List<u32>(), passed = 0, peak = 0
+  for index, slot in slots {
     if model.find(slot) is some(at) {
       line.remove(places[slot])
       model.remove(at)
+      if at < passed { passed -= 1 }
     } else {
       places[slot] = line.push(slot)
       model.push(slot)
     }
 
-    expect line.list() == model and line.size == model.size
     peak = max(peak, model.size)
+    if index % 150 == 149 {
+      line.rewind()
+      passed = 0
+    } else if index % 12 == 11 {
+      expect line.pop_first(_ => {}) == model.first()
+      if not model.is_empty() { model.remove(0) }
+      passed = max(passed - 1, 0)
+    } else if index % 3 == 2 and passed < model.size {
+      expect line.step(_ => {}) == model[passed]
+      passed += 1
+    }
+
+    expect (copy line).list() == model and line.first() == model.first()
   }
 
   // Empty blocks are used again, so the line's memory doesn't grow with time.

@@ -27,17 +27,16 @@ Starvation is Shown {
 // however many are waiting, and needs no help from the policy at fault.
 fn Kernel.watch(edit self) -> Starvation? {
   tested claim (result is not none)
-    == ((old self).longest_waiter() is some(slot)
-      and @now > @slots.all[slot].since + @options.wait_limit)
+    == (old @line.first() is some(slot) and @now > @slots.all[slot].since + @options.wait_limit)
   tested claim if result is none { identical(self, old self) }
   tested claim if result is some(starvation) {
     @in_charge is none
-      and @longest_waiter() == starvation.task.slot
+      and @line.first() == starvation.task.slot
       and @slots.id(starvation.task.slot) == starvation.task
       and if old @in_charge is not none { @report.last_fallback == starvation }
   }
 
-  longest = try @longest_waiter()
+  longest = try @line.first()
   waited = @now - @slots.all[longest].since
   if waited <= @options.wait_limit { return none }
 
@@ -56,5 +55,3 @@ fn Kernel.watch(edit self) -> Starvation? {
 
   starvation
 }
-
-fn Kernel.longest_waiter(self) -> u32? { @line.slot_at(try @line.first()) }
