@@ -26,7 +26,7 @@ pub fn Kernel.hand_over<P: Policy>(edit self, edit installed: Installed<P>) fail
 
 // A task keeps its place in the line and the time when it began to wait, or else frequent swaps
 // would hide starvation.
-fn Kernel.hand_over_batch<P: Policy>(edit self, edit installed: Installed<P>) {
+simd fn Kernel.hand_over_batch<P: Policy>(edit self, edit installed: Installed<P>) {
   for _ in 0..min(@options.batch_size, @backlog) { @offer(@take_from_backlog(), edit installed) }
 }
 

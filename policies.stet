@@ -27,13 +27,15 @@ pub RoundRobin is Policy {
     task.core + (other - task.core) * Int(cores[other].queued < cores[task.core].queued)
   }
 
-  fn enqueue(edit self, ticket: Ticket, task: Task) { @queues[task.core].add(ticket, task.since) }
+  inline fn enqueue(edit self, ticket: Ticket, task: Task) {
+    @queues[task.core].add(ticket, task.since)
+  }
 
-  fn withdraw(edit self, ticket: Ticket, task: Task) {
+  inline fn withdraw(edit self, ticket: Ticket, task: Task) {
     @queues[task.core].remove(ticket.number, task.since)
   }
 
-  fn pick(edit self, core: Size, cores: [Core]) -> Choice {
+  inline fn pick(edit self, core: Size, cores: [Core]) -> Choice {
     if @queues[core].pop() is some(ticket) { return :run(ticket) }
     busiest = cores.find_max_by(other => other.queued) else panic("a kernel has a core")
     if @queues[busiest].pop() is some(ticket) { :steal(ticket) } else { :idle }
@@ -57,15 +59,15 @@ pub StrictPriority is Policy {
   fn start(edit self, _core_count: Size) { @queue = RankedQueue() }
   fn place(edit self, task: Task, _cores: [Core]) -> Int { task.core }
 
-  fn enqueue(edit self, ticket: Ticket, task: Task) {
+  inline fn enqueue(edit self, ticket: Ticket, task: Task) {
     @queue.add(task.priority, ticket, task.since)
   }
 
-  fn withdraw(edit self, ticket: Ticket, task: Task) {
+  inline fn withdraw(edit self, ticket: Ticket, task: Task) {
     @queue.remove(task.priority, ticket.number, task.since)
   }
 
-  fn pick(edit self, _core: Size, _cores: [Core]) -> Choice {
+  inline fn pick(edit self, _core: Size, _cores: [Core]) -> Choice {
     if @queue.pop() is some(ticket) { :steal(ticket) } else { :idle }
   }
 

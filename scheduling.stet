@@ -166,6 +166,12 @@ fn Kernel.schedule<P: Policy>(edit self, edit installed: Installed<P>) {
   @hand_over_batch(edit installed)
 
   // All preemptions come first, so that any core can pick any of the preempted tasks.
+  @preempt(edit installed)
+  @fill_idle_cores(edit installed)
+}
+
+// The loops over cores and batches are `simd` for its faster bit instructions, and not for vectors.
+simd fn Kernel.preempt<P: Policy>(edit self, edit installed: Installed<P>) {
   for core in 0..@cores.size {
     id = @cores[core].running else continue
     task = @running_task(id.slot)
@@ -175,7 +181,9 @@ fn Kernel.schedule<P: Policy>(edit self, edit installed: Installed<P>) {
       @offer(id.slot, edit installed)
     }
   }
+}
 
+simd fn Kernel.fill_idle_cores<P: Policy>(edit self, edit installed: Installed<P>) {
   for core in 0..@cores.size {
     if @cores[core].running is none { @fill(core, edit installed) }
   }
@@ -205,10 +213,10 @@ fn Kernel.fill_from_backlog(edit self, core: Size) {
 }
 
 // The built-in policy has every waiting task, so its queue is the line.
-fn Kernel.schedule_built_in(edit self) {
+simd fn Kernel.schedule_built_in(edit self) {
   for core in 0..@cores.size {
     id = @cores[core].running else continue
-    if @now - @slots.all[id.slot].since >= @options.time_slice {
+    if @now.micros() - @slots.all[id.slot].since.micros() >= @options.time_slice.micros() {
       @stop(id.slot, core)
       @begin_wait(id.slot)
     }

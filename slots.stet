@@ -23,7 +23,7 @@ type Slot {
   since: Span,
 
   // This leaves out the time since it last started, if it's still running.
-  cpu_time: Duration = 0s,
+  cpu_micros: Int = 0,
   block: u32 = 0,
   core: u16 = 0,
   priority: i8 = 0,
@@ -85,6 +85,6 @@ inline fn Slots.task(self, slot: u32) -> Task {
     priority: @priority(slot),
     core: @core(slot),
     since: @all[slot].since,
-    cpu_time: @all[slot].cpu_time,
+    cpu_time: @all[slot].cpu_micros * 1us,
   }
 }

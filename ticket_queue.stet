@@ -17,6 +17,11 @@ const min_chunk_tickets = 4
 // Finding a ticket means waiting for memory, so removals are saved up and wait for it together.
 const max_removals = 16
 
+// The ranges spare the queue most of its overflow checks.
+type Micros = Int where 0 <= it <= 1 << 60
+type Number = Int where it >= 0
+type RunIndex = Int where 0 <= it <= 1
+
 // When a task began to wait, in microseconds, and its ticket's number.
 pub type Turn = (Int, Int)
 
@@ -32,7 +37,7 @@ type Entries {
 }
 
 // The entries' offsets count from `since` and `number`.
-type Chunk { since: Int = 0, number: Int = 0, live: u32 = 0, entries: Box<Entries>? = none }
+type Chunk { since: Micros = 0, number: Number = 0, live: u32 = 0, entries: Box<Entries>? = none }
 
 // Tickets are taken from `front` and added to `back`.
 type Run {
@@ -44,11 +49,11 @@ type Run {
 }
 
 pub type TicketQueue {
-  last_number: Int = 0,
+  last_number: Number = 0,
 
   // The run that had the first ticket at the last look. No task outside it began to wait before
   // `others_since`.
-  leader: Size = 0,
+  leader: RunIndex = 0,
   others_since: Int = no_turn.0,
   runs: [Run; 2] = [Run {}, Run {}],
   strays: SortedMap<Turn, TaskId> = SortedMap(),
@@ -66,8 +71,10 @@ pub inline fn TicketQueue.add(edit self, ticket: Ticket, since: Span) {
     @last_number = ticket.number
     edit run = @runs[Int(micros < @runs[0].last_since)]
     if run.append(ticket, micros) { return }
+    hint.cold_path()
     @add_outside_chunk(ticket, micros)
   } else {
+    hint.cold_path()
     @add_again(ticket, micros)
   }
 }
@@ -82,7 +89,8 @@ pub inline fn TicketQueue.remove(edit self, number: Int, since: Span) {
 
 pub inline fn TicketQueue.pop(edit self) -> Ticket? {
   edit run = @runs[@leader]
-  if run.front.live != 0 and run.front.first_turn().0 < @others_since { return run.pop() }
+  if run.front.live != 0 and run.front.first_since() < @others_since { return run.pop() }
+  hint.cold_path()
   @pop_from_any()
 }
 
@@ -98,7 +106,7 @@ pub inline fn TicketQueue.later_slot(self) -> u32? {
   (try run.middle.first()).slot_at(run.front.live.trailing_zeros())
 }
 
-fn TicketQueue.add_outside_chunk(edit self, ticket: Ticket, since: Int) {
+fn TicketQueue.add_outside_chunk(edit self, ticket: Ticket, since: Micros) {
   hint.no_inline()
   @others_since = min(@others_since, since)
   edit run = @runs[Int(since < @runs[0].last_since)]
@@ -195,7 +203,7 @@ fn TicketQueue.pop_from_any(edit self) -> Ticket? {
 }
 
 // Returns false if the ticket is out of order, or needs a new chunk.
-inline fn Run.append(edit self, ticket: Ticket, since: Int) -> Bool {
+inline fn Run.append(edit self, ticket: Ticket, since: Micros) -> Bool {
   at = @back_used
   if at >= chunk_size or since < @last_since { return false }
   since_offset = u32.of(since - @back.since) else return false
@@ -230,7 +238,11 @@ inline fn Run.first_turn(edit self) -> Turn {
 
 inline fn Run.pop(edit self) -> Ticket {
   ticket = @front.pop()
-  if @front.live == 0 { @advance() }
+  if @front.live == 0 {
+    hint.cold_path()
+    @advance()
+  }
+
   ticket
 }
 
@@ -250,6 +262,11 @@ inline fn Chunk.first_turn(self) -> Turn {
   at = @live.trailing_zeros()
   entries = @entries else panic("a chunk with a ticket has entries")
   (@since + entries.rest[at].since_offset, @number + entries.number_offsets[at])
+}
+
+inline fn Chunk.first_since(self) -> Int {
+  entries = @entries else panic("a chunk with a ticket has entries")
+  @since + entries.rest[@live.trailing_zeros()].since_offset
 }
 
 inline fn Chunk.slot_at(self, at: Int) -> u32? { (try @entries).rest.get(at)?.slot }

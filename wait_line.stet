@@ -32,7 +32,7 @@ pub type WaitLine {
   back: Place = Place { block: 0, offset: 0 },
   cursor: Cursor = Cursor {},
   spare_blocks: List<u32> = [],
-  pub readonly size: Size = 0,
+  pub readonly size: Int = 0,
 }
 
 pub fn WaitLine.new() -> WaitLine { WaitLine {} }
