@@ -28,15 +28,13 @@ pub type Turn = (Int, Int)
 // This comes after every real turn.
 const no_turn: Turn = (Int.max_value(), 0)
 
-type Entry { task_number: Int = 0, slot: u32 = 0, since_offset: u32 = 0 }
-
-// The numbers are apart from the rest, so that a search for one reads little memory.
+// The turns are apart from the tasks, so that a search for one reads little memory.
 type Entries {
-  number_offsets: [u32; chunk_size] = [0; chunk_size],
-  rest: [Entry; chunk_size] = [Entry {}; chunk_size],
+  turns: [u64; chunk_size] = [0; chunk_size],
+  tasks: [TaskId; chunk_size] = [TaskId { slot: 0, number: 0 }; chunk_size],
 }
 
-// The entries' offsets count from `since` and `number`.
+// An entry's turn is packed as two 32-bit offsets, from `since` and from `number`.
 type Chunk { since: Micros = 0, number: Number = 0, live: u32 = 0, entries: Box<Entries>? = none }
 
 // Tickets are taken from `front` and added to `back`.
@@ -59,7 +57,7 @@ pub type TicketQueue {
   strays: SortedMap<Turn, TaskId> = SortedMap(),
 
   // These turns are still to be removed. None is earlier than `others_since`.
-  removals: List<Turn> = [],
+  removals: List<(Micros, Int)> = [],
 }
 
 pub fn TicketQueue.new() -> TicketQueue { TicketQueue {} }
@@ -128,7 +126,7 @@ fn TicketQueue.add_outside_chunk(edit self, ticket: Ticket, since: Micros) {
 }
 
 // A kernel's numbers only rise, but a policy that wraps another may queue an old ticket.
-fn TicketQueue.add_again(edit self, ticket: Ticket, since: Int) {
+fn TicketQueue.add_again(edit self, ticket: Ticket, since: Micros) {
   hint.no_inline()
   @finish_removals()
   @remove_turn(since, ticket.number)
@@ -142,7 +140,7 @@ fn TicketQueue.finish_removals(edit self) {
   for index, (since, number) in @removals {
     run = @runs[@likely_run(since)]
     guesses[index] = run.middle_position(number)
-    if run.middle.get(guesses[index]) is some(chunk) { chunk.prefetch_numbers() }
+    if run.middle.get(guesses[index]) is some(chunk) { chunk.prefetch_turns() }
   }
 
   for index in 0..@removals.size {
@@ -157,7 +155,7 @@ fn TicketQueue.finish_removals(edit self) {
 
 inline fn TicketQueue.likely_run(self, since: Int) -> Size { Int(since <= @runs[1].last_since) }
 
-fn TicketQueue.remove_turn(edit self, since: Int, number: Int) {
+fn TicketQueue.remove_turn(edit self, since: Micros, number: Int) {
   hint.no_inline()
   likely = @likely_run(since)
   for index in [likely, 1 - likely] {
@@ -175,7 +173,7 @@ inline fn TicketQueue.remove_from_middle(
   edit self,
   run: Size,
   at: Size,
-  since: Int,
+  since: Micros,
   number: Int,
 ) -> Bool {
   edit chunk = @runs[run].middle.get(at) else return false
@@ -206,11 +204,10 @@ fn TicketQueue.pop_from_any(edit self) -> Ticket? {
 inline fn Run.append(edit self, ticket: Ticket, since: Micros) -> Bool {
   at = @back_used
   if at >= chunk_size or since < @last_since { return false }
-  since_offset = u32.of(since - @back.since) else return false
-  number_offset = u32.of(ticket.number - @back.number) else return false
+  turn = @back.pack(since, ticket.number) else return false
   edit entries = @back.entries else return false
-  entries.number_offsets[at] = number_offset
-  entries.rest[at] = Entry { task_number: ticket.task.number, slot: ticket.task.slot, since_offset }
+  entries.turns[at] = turn
+  entries.tasks[at] = ticket.task
   @back.live |= u32(1) << at
   @back_used = at + 1
   @last_since = since
@@ -258,44 +255,46 @@ fn Run.advance(edit self) {
   }
 }
 
-inline fn Chunk.first_turn(self) -> Turn {
-  at = @live.trailing_zeros()
-  entries = @entries else panic("a chunk with a ticket has entries")
-  (@since + entries.rest[at].since_offset, @number + entries.number_offsets[at])
+// Returns none if the offsets don't fit.
+inline fn Chunk.pack(self, since: Micros, number: Int) -> u64? {
+  since_offset = try u32.of(since - @since)
+  number_offset = try u32.of(try number.checked_sub(@number))
+  (u64(since_offset) << 32) | u64(number_offset)
+}
+
+inline fn Chunk.filled_entries(self) -> read Entries {
+  (@entries else panic("a chunk with a ticket has entries")).value
 }
 
 inline fn Chunk.first_since(self) -> Int {
-  entries = @entries else panic("a chunk with a ticket has entries")
-  @since + entries.rest[@live.trailing_zeros()].since_offset
+  @since + Int(@filled_entries().turns[@live.trailing_zeros()] >> 32)
 }
 
-inline fn Chunk.slot_at(self, at: Int) -> u32? { (try @entries).rest.get(at)?.slot }
+inline fn Chunk.first_number(self) -> Int {
+  @number + Int(@filled_entries().turns[@live.trailing_zeros()] & 0xffff_ffff)
+}
+
+inline fn Chunk.first_turn(self) -> Turn { (@first_since(), @first_number()) }
+
+inline fn Chunk.slot_at(self, at: Int) -> u32? { (try @entries).tasks.get(at)?.slot }
 
 inline fn Chunk.pop(edit self) -> Ticket {
-  at = @live.trailing_zeros()
-  entries = @entries else panic("a chunk with a ticket has entries")
-  task = TaskId { slot: entries.rest[at].slot, number: entries.rest[at].task_number }
-  number = @number + entries.number_offsets[at]
+  ticket = Ticket { number: @first_number(), task: @filled_entries().tasks[@live.trailing_zeros()] }
   @live &= @live - 1
-  Ticket { number, task }
+  ticket
 }
 
-simd fn Chunk.remove(edit self, since: Int, number: Int) -> Bool {
+simd fn Chunk.remove(edit self, since: Micros, number: Int) -> Bool {
   entries = @entries else return false
-  if number < @number { return false }
-  wanted = u32.of(number - @number) else return false
+  wanted = @pack(since, number) else return false
   var found: u32 = 0
   for at in 0..chunk_size {
-    found |= if entries.number_offsets[at] == wanted { u32(1) << at } else { 0 }
+    found |= if entries.turns[at] == wanted { u32(1) << at } else { 0 }
   }
 
   found &= @live
-  if found == 0 or @since + entries.rest[found.trailing_zeros()].since_offset != since {
-    return false
-  }
-
   @live ^= found
-  true
+  found != 0
 }
 
 fn Chunk.empty_into(edit self, edit strays: SortedMap<Turn, TaskId>) {
@@ -305,13 +304,14 @@ fn Chunk.empty_into(edit self, edit strays: SortedMap<Turn, TaskId>) {
   }
 }
 
+// The steps are a cache line's worth of items, or a little less.
 inline fn Chunk.prefetch(self) {
   entries = @entries else return
-  @prefetch_numbers()
-  for at in 0..chunk_size by 4 { entries.rest.prefetch(at) }
+  @prefetch_turns()
+  for at in 0..chunk_size by 5 { entries.tasks.prefetch(at) }
 }
 
-inline fn Chunk.prefetch_numbers(self) {
+inline fn Chunk.prefetch_turns(self) {
   entries = @entries else return
-  for at in [0, chunk_size / 2, chunk_size - 1] { entries.number_offsets.prefetch(at) }
+  for at in 0..chunk_size by 8 { entries.turns.prefetch(at) }
 }
