@@ -50,7 +50,8 @@ pub type TicketQueue {
   last_number: Number = 0,
 
   // The run that had the first ticket at the last look. No task outside it began to wait before
-  // `others_since`.
+  // `others_since`, and nor did one inside it if its front chunk is empty. So a pop need look no
+  // further while that chunk's first task is older.
   leader: RunIndex = 0,
   others_since: Int = no_turn.0,
   runs: [Run; 2] = [Run {}, Run {}],
@@ -89,7 +90,7 @@ pub inline fn TicketQueue.pop(edit self) -> Ticket? {
   edit run = @runs[@leader]
   if run.front.live != 0 and run.front.first_since() < @others_since { return run.pop() }
   hint.cold_path()
-  @pop_from_any()
+  if @others_since == no_turn.0 { none } else { @pop_from_any() }
 }
 
 // Guesses the slot of the task whose ticket is first.
@@ -106,8 +107,12 @@ pub inline fn TicketQueue.later_slot(self) -> u32? {
 
 fn TicketQueue.add_outside_chunk(edit self, ticket: Ticket, since: Micros) {
   hint.no_inline()
-  @others_since = min(@others_since, since)
-  edit run = @runs[Int(since < @runs[0].last_since)]
+  index = Int(since < @runs[0].last_since)
+  edit run = @runs[index]
+  if index != @leader or run.front.live == 0 or since < run.last_since {
+    @others_since = min(@others_since, since)
+  }
+
   if since < run.last_since {
     _ = @strays.put((since, ticket.number), ticket.task)
     return
