@@ -56,6 +56,18 @@ test "a task keeps its priority, whatever its slot held before" {
   expect kernel.task(heir)?.priority == second and kernel.task(neighbor)?.priority == third
 }
 
+test "wide priorities are kept apart across pages" {
+  var kernel = Kernel(Options { core_count: 1, wait_limit: 1s })
+  var plain = kernel.install_built_in()
+  priorities = List.filled_by(2100, index => if index < 1500 { 0 } else { 1000 + index })
+  tasks = priorities.map(priority => kernel.spawn(edit plain, priority))
+  kernel.exit(tasks[3], edit plain)
+  expect kernel.task(kernel.spawn(edit plain, -500))?.priority == -500
+  for index, task in tasks {
+    expect kernel.task(task)?.priority == if index == 3 { none } else { priorities[index] }
+  }
+}
+
 test "a task can be queued and run on a core whose number doesn't fit in its slot" {
   var kernel = Kernel(Options { core_count: 65_537, wait_limit: 1s })
   core = each(65_534, 65_535, 65_536)

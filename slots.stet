@@ -15,6 +15,8 @@ const exited: State = block_size + 2
 const wide_core: u16 = 0xffff
 const wide_priority: i8 = -128
 
+const page_size = 1024
+
 type Slot {
   number: Int,
 
@@ -35,9 +37,10 @@ inline fn Slot.is_waiting(self) -> Bool { @state < running }
 type Slots {
   all: List<Slot> = [],
 
-  // These are indexed by slot, and stay empty until they're needed.
+  // These are indexed by slot, and stay empty until they're needed. The priorities are in pages, so
+  // that the first wide one doesn't cause a pause in a kernel that has many tasks.
   wide_cores: List<Size> = [],
-  wide_priorities: List<Int> = [],
+  wide_priorities: List<List<Int>> = [],
 }
 
 inline fn Slots.id(self, slot: u32) -> TaskId { TaskId { slot, number: @all[slot].number } }
@@ -55,7 +58,7 @@ inline fn Slots.set_core(edit self, slot: u32, core: Size) {
   } else {
     hint.cold_path()
     @all[slot].core = wide_core
-    set_wide(edit @wide_cores, slot, core)
+    set_wide_core(edit @wide_cores, slot, core)
   }
 }
 
@@ -63,19 +66,27 @@ inline fn Slots.priority(self, slot: u32) -> Int {
   priority = @all[slot].priority
   if priority != wide_priority { return priority }
   hint.cold_path()
-  @wide_priorities[slot]
+  @wide_priorities[slot / page_size][slot % page_size]
 }
 
 inline fn Slots.set_priority(edit self, slot: u32, priority: Int) {
   narrow = i8.of(priority) else wide_priority
   @all[slot].priority = narrow
-  if narrow == wide_priority { set_wide(edit @wide_priorities, slot, priority) }
+  if narrow == wide_priority { set_wide_priority(edit @wide_priorities, slot, priority) }
 }
 
-fn set_wide<T: Plain>(edit values: List<T>, slot: u32, value: T) {
+fn set_wide_core(edit cores: List<Size>, slot: u32, core: Size) {
   hint.no_inline()
-  if slot >= values.size { values.grow_to(Int(slot) + 1, value) }
-  values[slot] = value
+  if slot >= cores.size { cores.grow_to(Int(slot) + 1, 0) }
+  cores[slot] = core
+}
+
+fn set_wide_priority(edit pages: List<List<Int>>, slot: u32, priority: Int) {
+  hint.no_inline()
+  (page, at) = (Int(slot) / page_size, Int(slot) % page_size)
+  if page >= pages.size { pages.grow_to(page + 1, []) }
+  if at >= pages[page].size { pages[page].grow_to(at + 1, 0) }
+  pages[page][at] = priority
 }
 
 // Returns a task that isn't running, or a running one as it was when it started.
