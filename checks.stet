@@ -33,8 +33,8 @@ Refusal is Shown {
 // Queues a task where the policy said to. If there's no such core, it stays on its last one.
 inline fn Kernel.carry_out_placement(edit self, slot: u32, core: Int) -> Fault? {
   require @slots.all[slot].is_waiting()
-  tested claim (result is none) == (0 <= core < old @cores.size)
-  tested claim if result is none { @slots.core(slot) == core } else { identical(self, old self) }
+  claim (result is none) == (0 <= core < old @cores.size)
+  claim if result is none { @slots.core(slot) == core } else { identical(self, old self) }
 
   if not 0 <= core < @cores.size { return :no_such_core(core) }
   @slots.set_core(slot, core)
@@ -43,14 +43,14 @@ inline fn Kernel.carry_out_placement(edit self, slot: u32, core: Int) -> Fault? 
 
 // Starts the task that the policy chose for an idle core, unless the choice is invalid.
 inline fn Kernel.carry_out_choice(edit self, core: Size, choice: Choice) -> Fault? {
-  tested claim (result is none) == (old self).is_valid_choice(core, choice)
-  tested claim if result is not none or choice is :idle { identical(self, old self) }
-  tested claim if result is none and choice is :run(ticket) | :steal(ticket) {
+  claim (result is none) == (old self).is_valid_choice(core, choice)
+  claim if result is not none or choice is :idle { identical(self, old self) }
+  claim if result is none and choice is :run(ticket) | :steal(ticket) {
     @status(ticket.task) == :running(core)
   }
 
   // Whatever the policy says, it can't start a task that's running, blocked, gone or not its own.
-  tested claim every id: TaskId {
+  claim every id: TaskId {
     @status(id) == (old self).status(id) or (old self).status(id) is :with_policy(_)
   }
 

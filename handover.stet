@@ -55,7 +55,7 @@ fn Kernel.put_in_charge(edit self, policy: PolicyId?) {
 
 // Gives the policy in charge a waiting task that isn't in the backlog.
 inline fn Kernel.offer<P: Policy>(edit self, slot: u32, edit installed: Installed<P>) {
-  require @slots.all[slot].is_waiting()
+  require @in_charge is not none, @slots.all[slot].is_waiting()
 
   var task = @slots.task(slot)
   wanted = installed.policy.place(task, @cores)

@@ -4,7 +4,12 @@
 // whose answers could be anything.
 import ./scheduling { Choice, Core, Installed, Kernel, Policy, Task, TaskId, Ticket }
 
-pub data Arbitrary { placements: List<Int>, choices: List<Choice>, preemptions: List<Bool> }
+pub data Arbitrary {
+  placements: List<Int>,
+  choices: List<Choice>,
+  preemptions: List<Bool>,
+  upcoming: u32?,
+}
 
 pub Arbitrary is Policy {
   fn start(edit self, _core_count: Size) {}
@@ -12,9 +17,12 @@ pub Arbitrary is Policy {
   fn enqueue(edit self, _ticket: Ticket, _task: Task) {}
   fn withdraw(edit self, _ticket: Ticket, _task: Task) {}
   fn pick(edit self, _core: Size, _cores: [Core]) -> Choice { @choices.pop() else :idle }
+
   fn should_preempt(edit self, _task: Task, _ran: Duration) -> Bool {
     @preemptions.pop() else false
   }
+
+  fn upcoming_slot(self, _core: Size) -> u32? { @upcoming }
 }
 
 pub type Call =
@@ -39,12 +47,12 @@ pub fn make_call(edit kernel: Kernel, call: Call, edit policy: Installed<Arbitra
 
 // A swap makes every ticket stale, and changes nothing else about any task.
 pub fn swap_policy(edit kernel: Kernel, take policy: Arbitrary) -> Installed<Arbitrary> {
-  tested claim every id: TaskId {
+  claim every id: TaskId {
     before = (old kernel).status(id)
     kernel.status(id) == if before is :with_policy(_) { :with_built_in } else { before }
   }
 
-  tested claim every id: TaskId { kernel.task(id) == (old kernel).task(id) }
+  claim every id: TaskId { kernel.task(id) == (old kernel).task(id) }
 
   kernel.install(policy)
 }

@@ -80,13 +80,15 @@ pub type Kernel {
   // Tickets up to this number were issued to earlier policies.
   last_void_ticket: Int = no_ticket,
 }
+  // Every slot's index fits in a TaskId.
+  claim @slots.all.size <= max_slots
   // A task's state names its one owner, and the cores agree with it.
-  tested claim every index, slot in @slots.all {
+  claim every index, slot in @slots.all {
     if slot.state == running {
       @cores.get(@slots.core(u32(index))) is some(core) and core.running == @slots.id(u32(index))
     }
   }
-  tested claim every index, core in @cores {
+  claim every index, core in @cores {
     if core.running is some(id) {
       @slots.all.get(id.slot) is some(slot)
         and slot.state == running
@@ -94,18 +96,16 @@ pub type Kernel {
         and @slots.core(id.slot) == index
     }
   }
-  tested claim @slots.all.size <= max_slots
   // A new task never overwrites a live one.
-  tested claim every index in @vacant {
-    @slots.all.get(index) is some(slot) and slot.state == exited
-  }
-  tested claim every j in 0..@vacant.size {
+  claim every index in @vacant { @slots.all.get(index) is some(slot) and slot.state == exited }
+  claim every j in 0..@vacant.size {
     every i in 0..j { @vacant[i] != @vacant[j] }
   }
-  // No task has a ticket that's still to be issued, or a good one when no policy is in charge.
-  tested claim no_ticket <= @last_void_ticket <= @last_ticket
-  tested claim every slot in @slots.all { slot.ticket <= @last_ticket }
-  tested claim if @in_charge is none { @last_void_ticket == @last_ticket }
+  // No task has a ticket that's still to be issued, or a good one when no policy is in charge,
+  // and then there's nothing to hand over.
+  claim no_ticket <= @last_void_ticket <= @last_ticket
+  claim every slot in @slots.all { slot.ticket <= @last_ticket }
+  claim if @in_charge is none { @last_void_ticket == @last_ticket and @backlog == 0 }
 
 pub fn Kernel.new(options: Options) -> Kernel {
   Kernel { options, cores: List.filled(options.core_count, Core {}) }
@@ -163,6 +163,8 @@ pub fn Kernel.tick<P: Policy>(
 pub fn Kernel.waiting_count(self) -> Size { @line.size }
 
 fn Kernel.schedule<P: Policy>(edit self, edit installed: Installed<P>) {
+  require @in_charge is not none
+
   @hand_over_batch(edit installed)
 
   // All preemptions come first, so that any core can pick any of the preempted tasks.
@@ -172,6 +174,8 @@ fn Kernel.schedule<P: Policy>(edit self, edit installed: Installed<P>) {
 
 // The loops over cores and batches are `simd` for its faster bit instructions, and not for vectors.
 simd fn Kernel.preempt<P: Policy>(edit self, edit installed: Installed<P>) {
+  require @in_charge is not none
+
   for core in 0..@cores.size {
     id = @cores[core].running else continue
     task = @running_task(id.slot)

@@ -26,10 +26,10 @@ Starvation is Shown {
 // Falls back to the built-in policy if a task has waited past the limit. That looks at one task,
 // however many are waiting, and needs no help from the policy at fault.
 fn Kernel.watch(edit self) -> Starvation? {
-  tested claim (result is not none)
+  claim (result is not none)
     == (old @line.first() is some(slot) and @now > @slots.all[slot].since + @options.wait_limit)
-  tested claim if result is none { identical(self, old self) }
-  tested claim if result is some(starvation) {
+  claim if result is none { identical(self, old self) }
+  claim if result is some(starvation) {
     @in_charge is none
       and @line.first() == starvation.task.slot
       and @slots.id(starvation.task.slot) == starvation.task
