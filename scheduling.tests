@@ -43,6 +43,27 @@ test "an exited task's id doesn't reach the task that takes its slot" {
   expect kernel.status(heir) == :with_built_in
 }
 
+test "a policy is shown each task as it is at that moment" {
+  var kernel = Kernel(Options { core_count: 2, wait_limit: 1s })
+  var puppet = kernel.install(Puppet { placement: 1 })
+  priority = each(3, 1000)
+  id = kernel.spawn(edit puppet, priority)
+  kernel.tick(1ms, edit puppet)
+  puppet.policy.choices = [:steal(puppet.policy.tickets[0])]
+  kernel.tick(2ms, edit puppet)
+  puppet.policy.preempts = true
+  kernel.tick(4ms, edit puppet)
+  kernel.block(id, edit puppet)
+  expect puppet.policy.shown == [
+    ("place", Task { id, priority, core: 0, since: 0s }),
+    ("enqueue", Task { id, priority, core: 1, since: 0s }),
+    ("should_preempt", Task { id, priority, core: 0, since: 1ms, cpu_time: 2ms }),
+    ("place", Task { id, priority, core: 0, since: 3ms, cpu_time: 2ms }),
+    ("enqueue", Task { id, priority, core: 1, since: 3ms, cpu_time: 2ms }),
+    ("withdraw", Task { id, priority, core: 1, since: 3ms, cpu_time: 2ms }),
+  ]
+}
+
 test "a task keeps its priority, whatever its slot held before" {
   var kernel = Kernel(Options { core_count: 1, wait_limit: 1s })
   var plain = kernel.install_built_in()

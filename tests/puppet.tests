@@ -10,14 +10,36 @@ pub data Puppet {
   tickets: List<Ticket> = [],
   withdrawn: List<Ticket> = [],
   refusals: List<Refusal> = [],
+
+  // Each task that it has been shown, with the name of the question.
+  shown: List<(Text, Task)> = [],
 }
 
 pub Puppet is Policy {
   fn start(edit self, _core_count: Size) {}
-  fn place(edit self, _task: Task, _cores: [Core]) -> Int { @placement }
-  fn enqueue(edit self, ticket: Ticket, _task: Task) { @tickets.push(ticket) }
-  fn withdraw(edit self, ticket: Ticket, _task: Task) { @withdrawn.push(ticket) }
-  fn should_preempt(edit self, _task: Task, _ran: Duration) -> Bool { @preempts }
+
+  fn place(edit self, task: Task, _cores: [Core]) -> Int {
+    @shown.push(("place", task))
+    @placement
+  }
+
+  fn enqueue(edit self, ticket: Ticket, task: Task) {
+    @shown.push(("enqueue", task))
+    @tickets.push(ticket)
+  }
+
+  fn withdraw(edit self, ticket: Ticket, task: Task) {
+    @shown.push(("withdraw", task))
+    @withdrawn.push(ticket)
+  }
+
+  fn should_preempt(edit self, task: Task, _ran: Duration) -> Bool {
+    @shown.push(("should_preempt", task))
+    @preempts
+  }
+
+  // No task has this slot, which mustn't matter.
+  fn upcoming_slot(self, _core: Size) -> u32? { 0xffff_ffff }
   fn refused(edit self, refusal: Refusal) { @refusals.push(refusal) }
 
   fn pick(edit self, _core: Size, _cores: [Core]) -> Choice {
