@@ -44,7 +44,7 @@ pub RoundRobin is Policy {
   fn should_preempt(edit self, _task: Task, ran: Duration) -> Bool { ran >= @time_slice }
 
   // A core picks again a tick later at the soonest, which is time enough to fetch a task.
-  fn upcoming_slot(self, core: Size) -> u32? { @queues[core].next_slot() }
+  fn slot_to_prefetch(self, core: Size) -> u32? { @queues[core].next_slot() }
 }
 
 // Gives each free core the task with the lowest priority number, wherever it's queued. Equals take
@@ -74,5 +74,5 @@ pub StrictPriority is Policy {
   fn should_preempt(edit self, _task: Task, ran: Duration) -> Bool { ran >= @time_slice }
 
   // The cores pick one after another from the same queue, so the next task would come too late.
-  fn upcoming_slot(self, _core: Size) -> u32? { @queue.later_slot() }
+  fn slot_to_prefetch(self, _core: Size) -> u32? { @queue.later_slot() }
 }

@@ -34,7 +34,7 @@ pub trait Policy {
 
   // After a pick for this core, gives the slot of a task that's likely to be picked before long, so
   // that the kernel can prefetch it. The answer only affects speed.
-  upcoming_slot(self, _core: Size) -> u32? { none }
+  slot_to_prefetch(self, _core: Size) -> u32? { none }
 }
 
 // Counts a kernel's calls of `install`, from 1.

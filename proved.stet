@@ -22,7 +22,7 @@ pub Arbitrary is Policy {
     @preemptions.pop() else false
   }
 
-  fn upcoming_slot(self, _core: Size) -> u32? { @upcoming }
+  fn slot_to_prefetch(self, _core: Size) -> u32? { @upcoming }
 }
 
 pub type Call =

@@ -196,7 +196,7 @@ simd fn Kernel.fill_idle_cores<P: Policy>(edit self, edit installed: Installed<P
 // Finds a task for an idle core.
 inline fn Kernel.fill<P: Policy>(edit self, core: Size, edit installed: Installed<P>) {
   choice = installed.policy.pick(core, @cores)
-  if installed.policy.upcoming_slot(core) is some(slot) { @slots.all.prefetch(slot) }
+  if installed.policy.slot_to_prefetch(core) is some(slot) { @slots.all.prefetch(slot) }
   if @carry_out_choice(core, choice) is some(fault) {
     hint.cold_path()
     @refuse(core, fault, edit installed)

@@ -39,7 +39,7 @@ pub Puppet is Policy {
   }
 
   // No task has this slot, which mustn't matter.
-  fn upcoming_slot(self, _core: Size) -> u32? { 0xffff_ffff }
+  fn slot_to_prefetch(self, _core: Size) -> u32? { 0xffff_ffff }
   fn refused(edit self, refusal: Refusal) { @refusals.push(refusal) }
 
   fn pick(edit self, _core: Size, _cores: [Core]) -> Choice {
