@@ -56,7 +56,6 @@ inline fn Kernel.carry_out_choice(edit self, core: Size, choice: Choice) -> Faul
 
   (:run(ticket) | :steal(ticket)) = choice else return none
   if not @is_good(ticket) {
-    hint.cold_path()
     is_issued = 1 <= ticket.number <= @last_ticket
     return if is_issued { :stale_ticket(ticket) } else { :unknown_ticket(ticket) }
   }
@@ -80,7 +79,6 @@ inline fn Kernel.is_good(self, ticket: Ticket) -> Bool {
 }
 
 fn Kernel.refuse<P: Policy>(edit self, core: Size, fault: Fault, edit installed: Installed<P>) {
-  hint.no_inline()
   refusal = Refusal { policy: installed.id, at: @now, core, fault }
   @report.refusal_count += 1
   @report.last_refusal = refusal

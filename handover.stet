@@ -60,7 +60,6 @@ inline fn Kernel.offer<P: Policy>(edit self, slot: u32, edit installed: Installe
   var task = @slots.task(slot)
   wanted = installed.policy.place(task, @cores)
   if @carry_out_placement(slot, wanted) is some(fault) {
-    hint.cold_path()
     @refuse(task.core, fault, edit installed)
   } else {
     task.core = wanted

@@ -3,7 +3,6 @@
 // Most schedulers have few ranks, so each of the first ones to be seen gets a queue of its own,
 // which is its lane. Any further ranks share a sorted map.
 
-import hint
 import sorted { SortedMap }
 import ./scheduling { Span, TaskId, Ticket }
 import ./ticket_queue { TicketQueue, Turn }
@@ -67,7 +66,6 @@ inline fn RankedQueue.lane_for(edit self, rank: Int) -> Size? {
 }
 
 fn RankedQueue.search_lanes(edit self, rank: Int) -> Size? {
-  hint.no_inline()
   at = @lanes.partition_point(lane => lane.rank < rank)
   if @lanes.get(at)?.rank != rank {
     if @lanes.size == max_lanes { return none }

@@ -6,7 +6,6 @@ pub module
 
 part tasks, slots, policy, checks, handover, watch
 
-import hint
 import ./wait_line { Place, WaitLine, block_size }
 
 // This is the longest Duration. Past it the clock would stand still.
@@ -198,7 +197,6 @@ inline fn Kernel.fill<P: Policy>(edit self, core: Size, edit installed: Installe
   choice = installed.policy.pick(core, @cores)
   if installed.policy.slot_to_prefetch(core) is some(slot) { @slots.all.prefetch(slot) }
   if @carry_out_choice(core, choice) is some(fault) {
-    hint.cold_path()
     @refuse(core, fault, edit installed)
   } else if choice is not :idle {
     return
@@ -210,7 +208,6 @@ inline fn Kernel.fill<P: Policy>(edit self, core: Size, edit installed: Installe
 // The built-in policy runs its longest waiter. It never takes one of the other policy's tasks,
 // since that policy would be left holding a stale ticket through no fault of its own.
 fn Kernel.fill_from_backlog(edit self, core: Size) {
-  hint.no_inline()
   slot = @take_from_backlog()
   @line.remove(@place_of(slot))
   @start(slot, core)

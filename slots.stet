@@ -50,16 +50,13 @@ inline fn Slots.id(self, slot: u32) -> TaskId { TaskId { slot, number: @all[slot
 
 inline fn Slots.core(self, slot: u32) -> Size {
   core = @all[slot].core
-  if core != wide_core { return core }
-  hint.cold_path()
-  @wide_cores[slot]
+  if core == wide_core { @wide_cores[slot] } else { core }
 }
 
 inline fn Slots.set_core(edit self, slot: u32, core: Size) {
   if core < wide_core {
     @all[slot].core = u16(core)
   } else {
-    hint.cold_path()
     @all[slot].core = wide_core
     set_wide_core(edit @wide_cores, slot, core)
   }
@@ -68,7 +65,6 @@ inline fn Slots.set_core(edit self, slot: u32, core: Size) {
 inline fn Slots.priority(self, slot: u32) -> Int {
   priority = @all[slot].priority
   if priority != wide_priority { return priority }
-  hint.cold_path()
   @wide_priorities[slot / page_size][slot % page_size]
 }
 
@@ -79,13 +75,11 @@ inline fn Slots.set_priority(edit self, slot: u32, priority: Int) {
 }
 
 fn set_wide_core(edit cores: List<Size>, slot: u32, core: Size) {
-  hint.no_inline()
   if slot >= cores.size { cores.grow_to(Int(slot) + 1, 0) }
   cores[slot] = core
 }
 
 fn set_wide_priority(edit pages: List<List<Int>>, slot: u32, priority: Int) {
-  hint.no_inline()
   (page, at) = (Int(slot) / page_size, Int(slot) % page_size)
   if page >= pages.size { pages.grow_to(page + 1, []) }
   if at >= pages[page].size { pages[page].grow_to(at + 1, 0) }

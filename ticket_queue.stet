@@ -4,7 +4,6 @@
 // ones. So the queue is two sorted runs, which only grow at the back, and a sorted map for any
 // ticket that fits neither. A run is kept in small chunks, so no call copies or clears much.
 
-import hint
 import sorted { SortedMap }
 import ./scheduling { Span, TaskId, Ticket }
 
@@ -70,10 +69,8 @@ pub inline fn TicketQueue.add(edit self, ticket: Ticket, since: Span) {
     @last_number = ticket.number
     edit run = @runs[Int(micros < @runs[0].last_since)]
     if run.append(ticket, micros) { return }
-    hint.cold_path()
     @add_outside_chunk(ticket, micros)
   } else {
-    hint.cold_path()
     @add_again(ticket, micros)
   }
 }
@@ -89,7 +86,6 @@ pub inline fn TicketQueue.remove(edit self, number: Int, since: Span) {
 pub inline fn TicketQueue.pop(edit self) -> Ticket? {
   edit run = @runs[@leader]
   if run.front.live != 0 and run.front.first_since() < @others_since { return run.pop() }
-  hint.cold_path()
   if @others_since == no_turn.0 { none } else { @pop_from_any() }
 }
 
@@ -106,7 +102,6 @@ pub inline fn TicketQueue.later_slot(self) -> u32? {
 }
 
 fn TicketQueue.add_outside_chunk(edit self, ticket: Ticket, since: Micros) {
-  hint.no_inline()
   index = Int(since < @runs[0].last_since)
   edit run = @runs[index]
   if index != @leader or run.front.live == 0 or since < run.last_since {
@@ -132,7 +127,6 @@ fn TicketQueue.add_outside_chunk(edit self, ticket: Ticket, since: Micros) {
 
 // A kernel's numbers only rise, but a policy that wraps another may queue an old ticket.
 fn TicketQueue.add_again(edit self, ticket: Ticket, since: Micros) {
-  hint.no_inline()
   @finish_removals()
   @remove_turn(since, ticket.number)
   @others_since = min(@others_since, since)
@@ -140,7 +134,6 @@ fn TicketQueue.add_again(edit self, ticket: Ticket, since: Micros) {
 }
 
 fn TicketQueue.finish_removals(edit self) {
-  hint.no_inline()
   var guesses = [0; max_removals]
   for index, (since, number) in @removals {
     run = @runs[@likely_run(since)]
@@ -161,7 +154,6 @@ fn TicketQueue.finish_removals(edit self) {
 inline fn TicketQueue.likely_run(self, since: Int) -> Size { Int(since <= @runs[1].last_since) }
 
 fn TicketQueue.remove_turn(edit self, since: Micros, number: Int) {
-  hint.no_inline()
   likely = @likely_run(since)
   for index in [likely, 1 - likely] {
     if @runs[index].front.remove(since, number)
@@ -193,7 +185,6 @@ inline fn TicketQueue.remove_from_middle(
 }
 
 fn TicketQueue.pop_from_any(edit self) -> Ticket? {
-  hint.no_inline()
   if not @removals.is_empty() { @finish_removals() }
   turns = [@runs[0].first_turn(), @runs[1].first_turn()]
   stray = @strays.first()?.key else no_turn
@@ -240,17 +231,13 @@ inline fn Run.first_turn(edit self) -> Turn {
 
 inline fn Run.pop(edit self) -> Ticket {
   ticket = @front.pop()
-  if @front.live == 0 {
-    hint.cold_path()
-    @advance()
-  }
+  if @front.live == 0 { @advance() }
 
   ticket
 }
 
 // Replaces an empty front chunk with the next one.
 fn Run.advance(edit self) {
-  hint.no_inline()
   if @middle.pop_front() is some(next) {
     @front = next
     if @middle.get(1) is some(later) { later.prefetch() }

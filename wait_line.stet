@@ -4,8 +4,6 @@
 // anywhere by clearing its bit, so both take constant time. The front is always the task that has
 // waited longest, and those behind it can be seen without visiting each in turn.
 
-import hint
-
 // A block's `live` has a bit for each of its slots.
 pub const block_size = 32
 
@@ -46,12 +44,7 @@ pub inline fn WaitLine.push(edit self, slot: u32) -> Place {
   place = @back
   @slots[place.block][place.offset] = slot
   @size += 1
-  if place.offset < block_size - 1 {
-    @back.offset = place.offset + 1
-  } else {
-    hint.cold_path()
-    @add_block()
-  }
+  if place.offset < block_size - 1 { @back.offset = place.offset + 1 } else { @add_block() }
 
   place
 }
@@ -61,10 +54,7 @@ pub inline fn WaitLine.remove(edit self, place: Place) {
   live = @links[place.block].live & ~(u32(1) << place.offset)
   @links[place.block].live = live
   @size -= 1
-  if live == 0 {
-    hint.cold_path()
-    @remove_block(place.block)
-  }
+  if live == 0 { @remove_block(place.block) }
 }
 
 // Removes the task at the front. Now and then `foresee` is given the slots of tasks that are
@@ -79,7 +69,6 @@ pub inline fn WaitLine.pop_first(edit self, foresee: fn(u32)) -> u32? {
   @links[block].live = rest
   @size -= 1
   if rest == 0 {
-    hint.cold_path()
     @remove_block(block)
     @look_ahead(@front, foresee)
   }
@@ -96,7 +85,6 @@ pub inline fn WaitLine.step(edit self, foresee: fn(u32)) -> u32 {
   var block = @cursor.block
   var ahead = @cursor.ahead & @links[block].live
   if ahead == 0 {
-    hint.cold_path()
     block = @links[block].next
     ahead = @links[block].live
     @cursor.block = block
@@ -109,7 +97,6 @@ pub inline fn WaitLine.step(edit self, foresee: fn(u32)) -> u32 {
 
 // Visits the slots of the second block behind this one.
 fn WaitLine.look_ahead(self, block: u32, visit: fn(u32)) {
-  hint.no_inline()
   next = @links[block].next
   if block == @back.block or next == @back.block { return }
 
@@ -124,7 +111,6 @@ fn WaitLine.look_ahead(self, block: u32, visit: fn(u32)) {
 }
 
 fn WaitLine.add_block(edit self) {
-  hint.no_inline()
   block = @spare_blocks.pop() else u32(@links.size)
   if block == @links.size {
     @links.push(Links {})
@@ -137,7 +123,6 @@ fn WaitLine.add_block(edit self) {
 }
 
 fn WaitLine.remove_block(edit self, block: u32) {
-  hint.no_inline()
   Links { previous, next, .. } = @links[block]
   if block == @front { @front = next } else { @links[previous].next = next }
   @links[next].previous = previous
