@@ -6,6 +6,7 @@ pub module
 
 part tasks, slots, policy, checks, handover, watch
 
+import ./growth { push_smoothly }
 import ./wait_line { Place, WaitLine, block_size }
 
 // This is the longest Duration. Past it the clock would stand still.
@@ -139,7 +140,7 @@ pub fn Kernel.exit<P: Policy>(edit self, id: TaskId, edit installed: Installed<P
   slot = @slot_of(id)
   @suspend(slot, edit installed)
   @slots.all[slot].state = exited
-  @vacant.push(slot)
+  push_smoothly(edit @vacant, slot, item_bytes: 4)
 }
 
 // Hands over a batch, decides what each core runs, and then lets `length` pass. Afterward, `cores`

@@ -68,7 +68,12 @@ inline fn Kernel.add_task(edit self, priority: Int) -> u32 fails Error {
   core = @last_task_number % @cores.size
   @last_task_number += 1
   added = Slot { number: @last_task_number, since: @now }
-  if slot < @slots.all.size { @slots.all[slot] = added } else { @slots.all.push(added) }
+  if slot < @slots.all.size {
+    @slots.all[slot] = added
+  } else {
+    push_smoothly(edit @slots.all, added, item_bytes: 40)
+  }
+
   @slots.set_core(slot, core)
   @slots.set_priority(slot, priority)
   slot

@@ -4,6 +4,8 @@
 // anywhere by clearing its bit, so both take constant time. The front is always the task that has
 // waited longest, and those behind it can be seen without visiting each in turn.
 
+import ./growth { push_smoothly }
+
 // A block's `live` has a bit for each of its slots.
 pub const block_size = 32
 
@@ -113,8 +115,8 @@ fn WaitLine.look_ahead(self, block: u32, visit: fn(u32)) {
 fn WaitLine.add_block(edit self) {
   block = @spare_blocks.pop() else u32(@links.size)
   if block == @links.size {
-    @links.push(Links {})
-    @slots.push([0; block_size])
+    push_smoothly(edit @links, Links {}, item_bytes: 12)
+    push_smoothly(edit @slots, [0; block_size], item_bytes: 4 * block_size)
   }
 
   @links[block] = Links { previous: @back.block }
