@@ -46,15 +46,20 @@ demo/main.stet is a longer example, with a policy of its own. To run it: `stet b
 The kernel checks a policy's answers, and doesn't sandbox its code. A policy that panics or never returns does the same to its caller.
 
 ## Speed
-bench/main.stet keeps 64 cores busy, with batches of 256. These are its times on one machine, including the policy's own work. Dropping an old policy frees its queues, which isn't counted.
+bench/busy_server.stet runs 100,000 tasks on 64 cores for 600,000 ticks, while they block, wake, exit and spawn, and swaps policies every 2,000 ticks. On one shared machine that takes 2.1 s and 9 MB in all. The longest call takes about 25 µs, apart from the machine's own pauses, which can be far longer.
+
+bench/main.stet keeps 64 cores busy, with batches of 256. These are its times on that machine, including the policy's own work. Dropping an old policy frees its queues, which isn't counted.
 
 | Call | 100,000 waiting | 1,000,000 waiting |
 |-|-|-|
 | `install` | 1 µs | 1 µs |
-| `tick` under the built-in policy, median | 3 µs | 7 µs |
-| `tick` during a handover, median | 70 µs | 90 µs |
-| `tick` during a handover, worst | 0.3 ms | 0.8 ms |
-| `tick` that falls back | 12 µs | 26 µs |
+| `spawn`, worst | 30 µs | 2 ms |
+| `tick` under the built-in policy, median | under 1 µs | under 1 µs |
+| `tick` during a handover, median | 6 µs | 9 µs |
+| `tick` during a handover, worst | 60 µs | 0.2 ms |
+| `tick` that falls back | 2 µs | 3 µs |
+
+A policy with many tasks runs faster if it implements `slot_to_prefetch`, which is optional. `StrictPriority` is fastest with up to 64 different priorities, and keeps any others in a sorted map.
 
 ## What's proved
 These are proved for calls that return, and with a policy whose answers could be anything (proved.stet).
@@ -66,6 +71,6 @@ These are proved for calls that return, and with a policy whose answers could be
 ## What's only tested
 - That the line has every waiting task, with the longest waiter at the front. The watch and the handover both rely on it.
 - That a handover gives each task to the new policy once and in batches, keeps its waiting time, and leaves no core idle.
-- That each tick goes through the steps above, the counts and the rest of the report, and the two supplied policies.
+- That each tick goes through the steps above, each task's priority and CPU time, the counts and the rest of the report, and the two supplied policies.
 
-The kernel is compared with a plain version on random calls, under a policy that often answers wrongly. test/full_size.sh swaps and falls back with 100,000 tasks waiting. At run time, the kernel also checks that each task it starts is waiting, and that the core is idle.
+The kernel is compared with a plain version on random calls, under a policy that often answers wrongly, and each supplied policy is compared with a plain version too. test/full_size.sh swaps and falls back with 100,000 tasks waiting, and test/busy_server.sh checks the busy server's results against those from before it was tuned. At run time, the kernel also checks that each task it starts is waiting, and that the core is idle.

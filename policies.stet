@@ -1,4 +1,5 @@
-// Two policies to use as they are, or to copy when you write your own.
+// Two policies to use as they are. Their queues are private, so to write your own, copy one of
+// their plain forms from tests/plain_policies.tests.
 
 pub module
 
