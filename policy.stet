@@ -58,6 +58,8 @@ pub fn Kernel.install<P: Policy>(edit self, take policy: P) -> Installed<P> {
 // Puts the built-in policy in charge, as it is in a new kernel, and returns something to pass to
 // the calls that take a policy.
 pub fn Kernel.install_built_in(edit self) -> Installed<NoPolicy> {
+  claim cost.steps() <= 2 * @cores.size
+
   installed = @install(NoPolicy {})
   @put_in_charge(none)
   installed

@@ -2,6 +2,7 @@
 //
 // A generic function is proved for the types that it's given, so this gives the kernel a policy
 // whose answers could be anything.
+import cost
 import ./scheduling { Choice, Core, Installed, Kernel, Policy, Task, TaskId, Ticket }
 
 pub data Arbitrary {
@@ -53,6 +54,9 @@ pub fn swap_policy(edit kernel: Kernel, take policy: Arbitrary) -> Installed<Arb
   }
 
   claim every id: TaskId { kernel.task(id) == (old kernel).task(id) }
+
+  // Its work doesn't depend on the number of tasks.
+  claim cost.steps() <= kernel.cores.size
 
   kernel.install(policy)
 }

@@ -6,6 +6,7 @@ pub module
 
 part tasks, slots, policy, checks, handover, watch
 
+import cost
 import ./growth { push_smoothly }
 import ./wait_line { Place, WaitLine, block_size }
 

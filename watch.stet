@@ -36,6 +36,8 @@ fn Kernel.watch(edit self) -> Starvation? {
       and if old @in_charge is not none { @report.last_fallback == starvation }
   }
 
+  claim cost.steps() <= @cores.size
+
   longest = try @line.first()
   waited = @now - @slots.all[longest].since
   if waited <= @options.wait_limit { return none }
