@@ -4,16 +4,13 @@
 // anywhere by clearing its bit, so both take constant time. The front is always the task that has
 // waited longest, and those behind it can be seen without visiting each in turn.
 
+import ./blocks { Blocks, all_bits }
 import ./growth { push_smoothly }
 
-// A block's `live` has a bit for each of its slots.
+// A block's `live` has a bit for each of its slots, which is set until the slot's task leaves, so
+// also before one has come. A block is removed when its last bit is cleared, which never happens to
+// the back one, since that always has room.
 pub const block_size = 32
-
-const all_bits: u32 = 0xffff_ffff
-
-// A slot's bit is set until its task leaves, so also before one has come. A block is removed when
-// its last bit is cleared, which never happens to the back one, since that always has room.
-type Links { live: u32 = all_bits, previous: u32 = 0, next: u32 = 0 }
 
 pub type Offset = u8 where it < block_size
 
@@ -24,37 +21,39 @@ pub data Place { block: u32, offset: Offset }
 type Cursor { block: u32 = 0, ahead: u32 = all_bits }
 
 pub type WaitLine {
-  links: List<Links> = [Links {}],
+  blocks: Blocks = Blocks(),
   slots: List<[u32; block_size]> = [[0; block_size]],
-  front: u32 = 0,
 
-  // Where the next task goes.
-  back: Place = Place { block: 0, offset: 0 },
+  // How many of the back block's slots have been used.
+  filled: Offset = 0,
   cursor: Cursor = Cursor {},
-  spare_blocks: List<u32> = [],
   pub readonly size: Int = 0,
 }
 
 pub fn WaitLine.new() -> WaitLine { WaitLine {} }
 
 pub inline fn WaitLine.first(self) -> u32? {
-  if @size == 0 { none } else { @slots[@front][@links[@front].live.trailing_zeros()] }
+  if @size == 0 {
+    none
+  } else {
+    @slots[@blocks.front][@blocks.links[@blocks.front].live.trailing_zeros()]
+  }
 }
 
 // Adds a slot at the back.
 pub inline fn WaitLine.push(edit self, slot: u32) -> Place {
-  place = @back
+  place = Place { block: @blocks.back, offset: @filled }
   @slots[place.block][place.offset] = slot
   @size += 1
-  if place.offset < block_size - 1 { @back.offset = place.offset + 1 } else { @add_block() }
+  if place.offset < block_size - 1 { @filled = place.offset + 1 } else { @add_block() }
 
   place
 }
 
 // Removes a task that's in the line.
 pub inline fn WaitLine.remove(edit self, place: Place) {
-  live = @links[place.block].live & ~(u32(1) << place.offset)
-  @links[place.block].live = live
+  live = @blocks.links[place.block].live & ~(u32(1) << place.offset)
+  @blocks.set_live(place.block, live)
   @size -= 1
   if live == 0 { @remove_block(place.block) }
 }
@@ -64,31 +63,31 @@ pub inline fn WaitLine.remove(edit self, place: Place) {
 pub inline fn WaitLine.pop_first(edit self, foresee: fn(u32)) -> u32? {
   if @size == 0 { return none }
 
-  block = @front
-  live = @links[block].live
+  block = @blocks.front
+  live = @blocks.links[block].live
   slot = @slots[block][live.trailing_zeros()]
   rest = live & (live - 1)
-  @links[block].live = rest
+  @blocks.set_live(block, rest)
   @size -= 1
   if rest == 0 {
     @remove_block(block)
-    @look_ahead(@front, foresee)
+    @look_ahead(@blocks.front, foresee)
   }
 
   slot
 }
 
 // Puts the cursor before the first task. It keeps its position as tasks join and leave.
-pub fn WaitLine.rewind(edit self) { @cursor = Cursor { block: @front } }
+pub fn WaitLine.rewind(edit self) { @cursor = Cursor { block: @blocks.front } }
 
 // Moves the cursor past the next task, which has to exist, and returns its slot. `foresee` is as in
 // `pop_first`.
 pub inline fn WaitLine.step(edit self, foresee: fn(u32)) -> u32 {
   var block = @cursor.block
-  var ahead = @cursor.ahead & @links[block].live
+  var ahead = @cursor.ahead & @blocks.links[block].live
   if ahead == 0 {
-    block = @links[block].next
-    ahead = @links[block].live
+    block = @blocks.links[block].next
+    ahead = @blocks.links[block].live
     @cursor.block = block
     @look_ahead(block, foresee)
   }
@@ -99,13 +98,13 @@ pub inline fn WaitLine.step(edit self, foresee: fn(u32)) -> u32 {
 
 // Visits the slots of the second block behind this one.
 fn WaitLine.look_ahead(self, block: u32, visit: fn(u32)) {
-  next = @links[block].next
-  if block == @back.block or next == @back.block { return }
+  next = @blocks.links[block].next
+  if block == @blocks.back or next == @blocks.back { return }
 
-  later = @links[next].next
-  @slots.prefetch(@links[later].next)
+  later = @blocks.links[next].next
+  @slots.prefetch(@blocks.links[later].next)
   slots = @slots[later]
-  var live = @links[later].live
+  var live = @blocks.links[later].live
   while live != 0 {
     visit(slots[live.trailing_zeros()])
     live &= live - 1
@@ -113,21 +112,15 @@ fn WaitLine.look_ahead(self, block: u32, visit: fn(u32)) {
 }
 
 fn WaitLine.add_block(edit self) {
-  block = @spare_blocks.pop() else u32(@links.size)
-  if block == @links.size {
-    push_smoothly(edit @links, Links {}, item_bytes: 12)
+  @blocks.add()
+  if @blocks.back == @slots.size {
     push_smoothly(edit @slots, [0; block_size], item_bytes: 4 * block_size)
   }
 
-  @links[block] = Links { previous: @back.block }
-  @links[@back.block].next = block
-  @back = Place { block, offset: 0 }
+  @filled = 0
 }
 
 fn WaitLine.remove_block(edit self, block: u32) {
-  Links { previous, next, .. } = @links[block]
-  if block == @front { @front = next } else { @links[previous].next = next }
-  @links[next].previous = previous
+  next = @blocks.remove(block)
   if block == @cursor.block { @cursor = Cursor { block: next } }
-  @spare_blocks.push(block)
 }

@@ -37,7 +37,7 @@ fn expect_agreement(slots: [u32]) {
   }
 
   // Empty blocks are used again, so the line's memory doesn't grow with time.
-  expect line.links.size <= peak + 1
+  expect line.blocks.links.size <= peak + 1
 }
 
 type FewSlots = u32 where it < 5
