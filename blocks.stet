@@ -1,9 +1,8 @@
 // The wait line's blocks, as a doubly linked list. A block joins at the back, and leaves from
 // anywhere else, so the list is never empty.
 
+import ./bits { all_bits }
 import ./growth { push_smoothly }
-
-pub const all_bits: u32 = 0xffff_ffff
 
 // `live` is for the line to use. It's here so that one fetch gets all that's known of a block.
 pub data Links { live: u32 = all_bits, previous: u32 = 0, next: u32 = 0 }
