@@ -63,9 +63,9 @@ inline fn Kernel.carry_out_choice(edit self, core: Size, choice: Choice) -> Faul
   slot = ticket.task.slot
   queued_on = @slots.core(slot)
   if choice is :run(_) and queued_on != core { return :wrong_core(ticket) }
-  place = @place_of(slot)
+  place = @slots.place(slot)
   @cores[queued_on].queued -= 1
-  @start(slot, core)
+  start(edit @slots, slot, edit @cores, core, @now)
   @line.remove(place)
   none
 }

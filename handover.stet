@@ -30,10 +30,17 @@ simd fn Kernel.hand_over_batch<P: Policy>(edit self, edit installed: Installed<P
   for _ in 0..min(@options.batch_size, @backlog) { @offer(@take_from_backlog(), edit installed) }
 }
 
-// Returns the backlog's longest waiter, which stays in the line.
+// Gives a ticket to the backlog's longest waiter, which stays in the line, and returns its slot.
 inline fn Kernel.take_from_backlog(edit self) -> u32 {
   @backlog -= 1
-  @line.step(later => @slots.all.prefetch(later))
+  slot = @line.step(later => @slots.all.prefetch(later))
+  @slots.all[slot].ticket = next_ticket(edit @last_ticket)
+  slot
+}
+
+inline fn next_ticket(edit last_ticket: Int) -> Int {
+  last_ticket += 1
+  last_ticket
 }
 
 // Returns the ticket that the policy in charge has for a task, if it has the task.
@@ -55,7 +62,7 @@ fn Kernel.put_in_charge(edit self, policy: PolicyId?) {
   for edit core in @cores { core.queued = 0 }
 }
 
-// Gives the policy in charge a waiting task that isn't in the backlog.
+// Tells the policy in charge about a task that has just been given a ticket.
 inline fn Kernel.offer<P: Policy>(edit self, slot: u32, edit installed: Installed<P>) {
   require @in_charge is not none, @slots.all[slot].is_waiting()
 
@@ -67,9 +74,6 @@ inline fn Kernel.offer<P: Policy>(edit self, slot: u32, edit installed: Installe
     task.core = wanted
   }
 
-  number = @last_ticket + 1
-  @last_ticket = number
-  @slots.all[slot].ticket = number
   @cores[task.core].queued += 1
-  installed.policy.enqueue(Ticket { number, task: task.id }, task)
+  installed.policy.enqueue(Ticket { number: @slots.all[slot].ticket, task: task.id }, task)
 }

@@ -210,13 +210,18 @@ inline fn Kernel.fill<P: Policy>(edit self, core: Size, edit installed: Installe
 // The built-in policy runs its longest waiter. It never takes one of the other policy's tasks,
 // since that policy would be left holding a stale ticket through no fault of its own.
 fn Kernel.fill_from_backlog(edit self, core: Size) {
-  slot = @take_from_backlog()
-  @line.remove(@place_of(slot))
-  @start(slot, core)
+  @backlog -= 1
+  slot = @line.step(later => @slots.all.prefetch(later))
+  @line.remove(@slots.place(slot))
+  start(edit @slots, slot, edit @cores, core, @now)
 }
 
-// The built-in policy has every waiting task, so its queue is the line.
-simd fn Kernel.schedule_built_in(edit self) {
+fn Kernel.schedule_built_in(edit self) {
+  @end_time_slices()
+  @fill_from_line()
+}
+
+simd fn Kernel.end_time_slices(edit self) {
   for core in 0..@cores.size {
     id = @cores[core].running else continue
     if @now.micros() - @slots.all[id.slot].since.micros() >= @options.time_slice.micros() {
@@ -224,10 +229,17 @@ simd fn Kernel.schedule_built_in(edit self) {
       @begin_wait(id.slot)
     }
   }
+}
 
+// The built-in policy has every waiting task, so its queue is the line.
+simd fn Kernel.fill_from_line(edit self) {
   for core in 0..@cores.size {
-    if @cores[core].running is not none { continue }
-    slot = @line.pop_first(later => @slots.all.prefetch(later)) else return
-    @start(slot, core)
+    if @line.size == 0 { return }
+    if @cores[core].running is none { @start_longest_waiter(core) }
   }
+}
+
+inline fn Kernel.start_longest_waiter(edit self, core: Size) {
+  slot = @line.pop_first(later => @slots.all.prefetch(later)) else panic("a task is waiting")
+  start(edit @slots, slot, edit @cores, core, @now)
 }

@@ -48,6 +48,11 @@ type Slots {
 
 inline fn Slots.id(self, slot: u32) -> TaskId { TaskId { slot, number: @all[slot].number } }
 
+// Where a waiting task is in the line.
+inline fn Slots.place(self, slot: u32) -> Place {
+  Place { block: @all[slot].block, offset: @all[slot].state }
+}
+
 inline fn Slots.core(self, slot: u32) -> Size {
   core = @all[slot].core
   if core == wide_core { @wide_cores[slot] } else { core }

@@ -85,6 +85,8 @@ inline fn Kernel.make_runnable<P: Policy>(edit self, slot: u32, edit installed: 
   if @in_charge is not none { @offer(slot, edit installed) }
 }
 
+// Puts a blocked task at the back of the line. If a policy is in charge, the task gets a ticket,
+// which the caller has to offer.
 inline fn Kernel.begin_wait(edit self, slot: u32) {
   require @slots.all[slot].state == blocked
 
@@ -93,16 +95,17 @@ inline fn Kernel.begin_wait(edit self, slot: u32) {
   waiter.state = place.offset
   waiter.block = place.block
   waiter.since = @now
+  if @in_charge is not none { waiter.ticket = next_ticket(edit @last_ticket) }
 }
 
 // Puts a waiting task on an idle core. The caller takes it out of the line.
-inline fn Kernel.start(edit self, slot: u32, core: Size) {
-  require @slots.all[slot].is_waiting(), @cores[core].running is none
+inline fn start(edit slots: Slots, slot: u32, edit cores: List<Core>, core: Size, now: Span) {
+  require slots.all[slot].is_waiting(), cores[core].running is none
 
-  @slots.all[slot].state = running
-  @slots.all[slot].since = @now
-  @cores[core].running = @slots.id(slot)
-  @slots.set_core(slot, core)
+  slots.all[slot].state = running
+  slots.all[slot].since = now
+  cores[core].running = slots.id(slot)
+  slots.set_core(slot, core)
 }
 
 // Takes a running task off its core, and leaves it blocked.
@@ -122,7 +125,7 @@ inline fn Kernel.suspend<P: Policy>(edit self, slot: u32, edit installed: Instal
   if @slots.all[slot].state == running {
     @stop(slot, @slots.core(slot))
   } else if @slots.all[slot].is_waiting() {
-    place = @place_of(slot)
+    place = @slots.place(slot)
     if @ticket_for(slot) is some(ticket) {
       installed.policy.withdraw(ticket, @slots.task(slot))
       @cores[@slots.core(slot)].queued -= 1
@@ -134,8 +137,4 @@ inline fn Kernel.suspend<P: Policy>(edit self, slot: u32, edit installed: Instal
     @slots.all[slot].since = @now
     @line.remove(place)
   }
-}
-
-inline fn Kernel.place_of(self, slot: u32) -> Place {
-  Place { block: @slots.all[slot].block, offset: @slots.all[slot].state }
 }
