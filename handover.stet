@@ -32,6 +32,8 @@ simd fn Kernel.hand_over_batch<P: Policy>(edit self, edit installed: Installed<P
 
 // Gives a ticket to the backlog's longest waiter, which stays in the line, and returns its slot.
 inline fn Kernel.take_from_backlog(edit self) -> u32 {
+  proved require @backlog > 0
+
   @backlog -= 1
   slot = @line.step(later => @slots.all.prefetch(later))
   @slots.all[slot].ticket = next_ticket(edit @last_ticket)

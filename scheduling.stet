@@ -107,6 +107,32 @@ pub type Kernel {
   claim no_ticket <= @last_void_ticket <= @last_ticket
   claim every slot in @slots.all { slot.ticket <= @last_ticket }
   claim if @in_charge is none { @last_void_ticket == @last_ticket and @backlog == 0 }
+  // The line has every waiting task and no others, with the longest waiters first.
+  claim every waiter in @line.waiters {
+    @slots.all.get(waiter.slot) is some(slot)
+      and slot.is_waiting()
+      and slot.block == waiter.place.block
+      and slot.state == waiter.place.offset
+  }
+  claim every index, slot in @slots.all {
+    if slot.is_waiting() {
+      any waiter in @line.waiters { waiter.slot == index }
+    }
+  }
+  claim every j in 0..@line.waiters.size {
+    every i in 0..j {
+      @slots.all[@line.waiters[i].slot].since <= @slots.all[@line.waiters[j].slot].since
+    }
+  }
+  claim every slot in @slots.all { slot.since <= @now }
+  // The waiting tasks with no good ticket are exactly the next `backlog` that the cursor will meet.
+  claim @line.passed + @backlog <= @line.size
+  claim every at, waiter in @line.waiters {
+    if @in_charge is not none {
+      (@slots.all[waiter.slot].ticket <= @last_void_ticket)
+        == (@line.passed <= at < @line.passed + @backlog)
+    }
+  }
 
 pub fn Kernel.new(options: Options) -> Kernel {
   Kernel { options, cores: List.filled(options.core_count, Core {}) }
@@ -210,6 +236,8 @@ inline fn Kernel.fill<P: Policy>(edit self, core: Size, edit installed: Installe
 // The built-in policy runs its longest waiter. It never takes one of the other policy's tasks,
 // since that policy would be left holding a stale ticket through no fault of its own.
 fn Kernel.fill_from_backlog(edit self, core: Size) {
+  proved require @backlog > 0
+
   @backlog -= 1
   slot = @line.step(later => @slots.all.prefetch(later))
   @line.remove(@slots.place(slot))
@@ -217,6 +245,8 @@ fn Kernel.fill_from_backlog(edit self, core: Size) {
 }
 
 fn Kernel.schedule_built_in(edit self) {
+  proved require @in_charge is none
+
   @end_time_slices()
   @fill_from_line()
 }
@@ -233,6 +263,8 @@ simd fn Kernel.end_time_slices(edit self) {
 
 // The built-in policy has every waiting task, so its queue is the line.
 simd fn Kernel.fill_from_line(edit self) {
+  proved require @in_charge is none
+
   for core in 0..@cores.size {
     if @line.size == 0 { return }
     if @cores[core].running is none { @start_longest_waiter(core) }
@@ -240,6 +272,8 @@ simd fn Kernel.fill_from_line(edit self) {
 }
 
 inline fn Kernel.start_longest_waiter(edit self, core: Size) {
+  proved require @in_charge is none
+
   slot = @line.pop_first(later => @slots.all.prefetch(later)) else panic("a task is waiting")
   start(edit @slots, slot, edit @cores, core, @now)
 }

@@ -59,6 +59,11 @@ inline fn Slots.core(self, slot: u32) -> Size {
 }
 
 inline fn Slots.set_core(edit self, slot: u32, core: Size) {
+  claim @core(slot) == core
+  claim every other in 0..@all.size {
+    if other != slot and other <= max_slots { @core(u32(other)) == (old self).core(u32(other)) }
+  }
+
   if core < wide_core {
     @all[slot].core = u16(core)
   } else {

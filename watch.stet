@@ -26,6 +26,12 @@ Starvation is Shown {
 // Falls back to the built-in policy if a task has waited past the limit. That looks at one task,
 // however many are waiting, and needs no help from the policy at fault.
 fn Kernel.watch(edit self) -> Starvation? {
+  claim if result is none {
+    every slot in @slots.all {
+      if slot.is_waiting() { @now <= slot.since + @options.wait_limit }
+    }
+  }
+
   claim (result is not none)
     == (old @line.first() is some(slot) and @now > @slots.all[slot].since + @options.wait_limit)
   claim if result is none { identical(self, old self) }
@@ -33,6 +39,10 @@ fn Kernel.watch(edit self) -> Starvation? {
     @in_charge is none
       and @line.first() == starvation.task.slot
       and @slots.id(starvation.task.slot) == starvation.task
+      and @slots.all[starvation.task.slot].is_waiting()
+      and (every slot in @slots.all {
+        if slot.is_waiting() { @slots.all[starvation.task.slot].since <= slot.since }
+      })
       and if old @in_charge is not none { @report.last_fallback == starvation }
   }
 
