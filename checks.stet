@@ -47,6 +47,8 @@ inline fn Kernel.carry_out_choice(edit self, core: Size, choice: Choice) -> Faul
   claim if result is not none or choice is :idle { identical(self, old self) }
   claim if result is none and choice is :run(ticket) | :steal(ticket) {
     @status(ticket.task) == :running(core)
+      and @keeps_all_but(old self, ticket.task)
+      and every id: TaskId { id == ticket.task or @task(id) == (old self).task(id) }
   }
 
   // Whatever the policy says, it can't start a task that's running, blocked, gone or not its own.

@@ -4,7 +4,7 @@
 
 pub module
 
-part tasks, slots, policy, checks, handover, watch
+part tasks, slots, policy, checks, handover, watch, terms
 
 import cost
 import ./growth { push_smoothly }
@@ -133,6 +133,9 @@ pub type Kernel {
         == (@line.passed <= at < @line.passed + @backlog)
     }
   }
+  claim every pub method {
+    if fails { identical(self, old self) }
+  }
 
 pub fn Kernel.new(options: Options) -> Kernel {
   Kernel { options, cores: List.filled(options.core_count, Core {}) }
@@ -141,6 +144,15 @@ pub fn Kernel.new(options: Options) -> Kernel {
 // Adds a runnable task.
 pub fn Kernel.spawn<P: Policy>(edit self, edit installed: Installed<P>, priority: Int = 0) -> TaskId
     fails Error {
+  claim fails
+    == (not (old self).accepts(old installed.id)
+      or (old @vacant.is_empty() and old @slots.all.size == max_slots))
+  claim if succeeds {
+    (old self).status(result) == :exited
+      and @has_just_queued(result)
+      and @keeps_all_but(old self, result)
+  }
+
   @check_supplied(installed.id)
   slot = @add_task(priority)
   @make_runnable(slot, edit installed)
@@ -149,6 +161,15 @@ pub fn Kernel.spawn<P: Policy>(edit self, edit installed: Installed<P>, priority
 
 // Makes a blocked task runnable. It does nothing to a task that's runnable already.
 pub fn Kernel.wake<P: Policy>(edit self, id: TaskId, edit installed: Installed<P>) fails Error {
+  claim fails == (not (old self).accepts(old installed.id) or (old self).status(id) == :exited)
+  claim if succeeds and (old self).status(id) == :blocked {
+    @has_just_queued(id)
+  } else {
+    identical(self, old self)
+  }
+
+  claim @keeps_all_but(old self, id)
+
   @check_supplied(installed.id)
   slot = @slot_of(id)
   if @slots.all[slot].state == blocked { @make_runnable(slot, edit installed) }
@@ -156,6 +177,9 @@ pub fn Kernel.wake<P: Policy>(edit self, id: TaskId, edit installed: Installed<P
 
 // Takes a task off its core or out of its queue until it's woken.
 pub fn Kernel.block<P: Policy>(edit self, id: TaskId, edit installed: Installed<P>) fails Error {
+  claim fails == (not (old self).accepts(old installed.id) or (old self).status(id) == :exited)
+  claim if succeeds { @status(id) == :blocked and @keeps_all_but(old self, id) }
+
   @check_supplied(installed.id)
   slot = @slot_of(id)
   @suspend(slot, edit installed)
@@ -163,6 +187,9 @@ pub fn Kernel.block<P: Policy>(edit self, id: TaskId, edit installed: Installed<
 
 // Ends a task, whatever it's doing. Its id never refers to a task again.
 pub fn Kernel.exit<P: Policy>(edit self, id: TaskId, edit installed: Installed<P>) fails Error {
+  claim fails == (not (old self).accepts(old installed.id) or (old self).status(id) == :exited)
+  claim if succeeds { @status(id) == :exited and @keeps_all_but(old self, id) }
+
   @check_supplied(installed.id)
   slot = @slot_of(id)
   @suspend(slot, edit installed)
