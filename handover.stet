@@ -27,6 +27,8 @@ pub fn Kernel.hand_over<P: Policy>(edit self, edit installed: Installed<P>) fail
 // A task keeps its place in the line and the time when it began to wait, or else frequent swaps
 // would hide starvation.
 simd fn Kernel.hand_over_batch<P: Policy>(edit self, edit installed: Installed<P>) {
+  claim @has_only_handed_over(old self)
+
   for _ in 0..min(@options.batch_size, @backlog) { @offer(@take_from_backlog(), edit installed) }
 }
 
@@ -67,6 +69,7 @@ fn Kernel.put_in_charge(edit self, policy: PolicyId?) {
 // Tells the policy in charge about a task that has just been given a ticket.
 inline fn Kernel.offer<P: Policy>(edit self, slot: u32, edit installed: Installed<P>) {
   require @in_charge is not none, @slots.all[slot].is_waiting()
+  claim every id: TaskId { @keeps(old self, id) }
 
   var task = @slots.task(slot)
   wanted = installed.policy.place(task, @cores)

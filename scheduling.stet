@@ -136,6 +136,12 @@ pub type Kernel {
   claim every pub method {
     if fails { identical(self, old self) }
   }
+  // Time only passes in a tick, and nothing else throws a policy out.
+  claim every pub method except [tick] {
+    @now == old @now and @report.last_fallback == old @report.last_fallback
+  }
+  claim every pub method except [tick, install, install_built_in] { @in_charge == old @in_charge }
+  claim every pub method { @options == old @options and @cores.size == old @cores.size }
 
 pub fn Kernel.new(options: Options) -> Kernel {
   Kernel { options, cores: List.filled(options.core_count, Core {}) }
@@ -205,6 +211,29 @@ pub fn Kernel.tick<P: Policy>(
   length: Duration,
   edit installed: Installed<P>,
 ) -> ignorable Starvation? fails Error {
+  claim fails
+    == (not (old self).accepts(old installed.id) or not 0s <= length <= end_of_time - old @now)
+  claim if succeeds { @now == old @now + length }
+
+  // No task is lost, and no wait is restarted.
+  claim every id: TaskId { @carries_over(old self, id) }
+
+  // A policy is thrown out exactly when some task has waited past the limit.
+  claim if succeeds and result is none {
+    (every id: TaskId { not @is_overdue(id) })
+      and @in_charge == old @in_charge
+      and @report.last_fallback == old @report.last_fallback
+  }
+
+  claim if succeeds and result is some(starvation) {
+    @is_overdue(starvation.task)
+      and @is_worst(starvation)
+      and @in_charge is none
+      and starvation.replaced == old @in_charge
+      and @report.last_fallback
+        == if old @in_charge is none { old @report.last_fallback } else { starvation }
+  }
+
   @check_supplied(installed.id)
   if length < 0s { fail :negative_time }
   if length > end_of_time - @now { fail :out_of_time }
@@ -229,8 +258,11 @@ fn Kernel.schedule<P: Policy>(edit self, edit installed: Installed<P>) {
 // The loops over cores and batches are `simd` for its faster bit instructions, and not for vectors.
 simd fn Kernel.preempt<P: Policy>(edit self, edit installed: Installed<P>) {
   require @in_charge is not none
+  claim @has_only_preempted(old self)
 
   for core in 0..@cores.size {
+    invariant @has_only_preempted(old self)
+
     id = @cores[core].running else continue
     task = @running_task(id.slot)
     if installed.policy.should_preempt(task, @now - task.since) {
@@ -242,13 +274,19 @@ simd fn Kernel.preempt<P: Policy>(edit self, edit installed: Installed<P>) {
 }
 
 simd fn Kernel.fill_idle_cores<P: Policy>(edit self, edit installed: Installed<P>) {
+  claim @has_only_started(old self)
+
   for core in 0..@cores.size {
+    invariant @has_only_started(old self)
+
     if @cores[core].running is none { @fill(core, edit installed) }
   }
 }
 
 // Finds a task for an idle core.
 inline fn Kernel.fill<P: Policy>(edit self, core: Size, edit installed: Installed<P>) {
+  claim @has_only_started(old self)
+
   choice = installed.policy.pick(core, @cores)
   if installed.policy.slot_to_prefetch(core) is some(slot) { @slots.all.prefetch(slot) }
   if @carry_out_choice(core, choice) is some(fault) {
@@ -264,6 +302,7 @@ inline fn Kernel.fill<P: Policy>(edit self, core: Size, edit installed: Installe
 // since that policy would be left holding a stale ticket through no fault of its own.
 fn Kernel.fill_from_backlog(edit self, core: Size) {
   proved require @backlog > 0
+  claim @has_only_started(old self)
 
   @backlog -= 1
   slot = @line.step(later => @slots.all.prefetch(later))
@@ -279,6 +318,8 @@ fn Kernel.schedule_built_in(edit self) {
 }
 
 simd fn Kernel.end_time_slices(edit self) {
+  claim @has_only_preempted(old self)
+
   for core in 0..@cores.size {
     id = @cores[core].running else continue
     if @now.micros() - @slots.all[id.slot].since.micros() >= @options.time_slice.micros() {
@@ -291,8 +332,11 @@ simd fn Kernel.end_time_slices(edit self) {
 // The built-in policy has every waiting task, so its queue is the line.
 simd fn Kernel.fill_from_line(edit self) {
   proved require @in_charge is none
+  claim @has_only_started(old self)
 
   for core in 0..@cores.size {
+    invariant @has_only_started(old self)
+
     if @line.size == 0 { return }
     if @cores[core].running is none { @start_longest_waiter(core) }
   }
@@ -300,6 +344,7 @@ simd fn Kernel.fill_from_line(edit self) {
 
 inline fn Kernel.start_longest_waiter(edit self, core: Size) {
   proved require @in_charge is none
+  claim @has_only_started(old self)
 
   slot = @line.pop_first(later => @slots.all.prefetch(later)) else panic("a task is waiting")
   start(edit @slots, slot, edit @cores, core, @now)

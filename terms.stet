@@ -14,6 +14,20 @@ pub spec fn Kernel.waiting_since(self, id: TaskId) -> Duration? {
 
 pub spec fn Kernel.is_runnable(self, id: TaskId) -> Bool { @status(id) is not :blocked | :exited }
 
+pub spec fn Kernel.is_overdue(self, id: TaskId) -> Bool {
+  @waiting_since(id) is some(since) and @now - since > @options.wait_limit
+}
+
+// Whether the report is true of the task that it names, and no task has waited longer.
+pub spec fn Kernel.is_worst(self, starvation: Starvation) -> Bool {
+  @waiting_since(starvation.task) is some(since)
+    and starvation.at == @now
+    and starvation.waited == @now - since
+    and every id: TaskId {
+      if @waiting_since(id) is some(other) { since <= other }
+    }
+}
+
 // Whether a task has the same owner as before, and the same ticket and wait if it has those.
 pub spec fn Kernel.keeps(self, before: Kernel, id: TaskId) -> Bool {
   @status(id) == before.status(id) and @waiting_since(id) == before.waiting_since(id)
@@ -26,4 +40,37 @@ pub spec fn Kernel.keeps_all_but(self, before: Kernel, changed: TaskId) -> Bool 
 // Whether a task has just begun to wait, with whichever policy is in charge.
 pub spec fn Kernel.has_just_queued(self, id: TaskId) -> Bool {
   @waiting_since(id) == @now and (@status(id) == :with_built_in) == (@in_charge is none)
+}
+
+// Whether a task is runnable just if it was before, and its wait goes on unless it has started.
+pub spec fn Kernel.carries_over(self, before: Kernel, id: TaskId) -> Bool {
+  match before.status(id) {
+    :blocked | :exited => @status(id) == before.status(id)
+    :running(_) => @status(id) is :running(_) or @waiting_since(id) == before.now
+    :with_built_in | :with_policy(_) =>
+      @status(id) is :running(_) or @waiting_since(id) == before.waiting_since(id)
+  }
+}
+
+// What a tick's preemptions may do to each task.
+spec fn Kernel.has_only_preempted(self, before: Kernel) -> Bool {
+  every id: TaskId {
+    @keeps(before, id) or (before.status(id) is :running(_) and @has_just_queued(id))
+  }
+}
+
+// What filling idle cores may do to each task.
+spec fn Kernel.has_only_started(self, before: Kernel) -> Bool {
+  every id: TaskId {
+    @keeps(before, id) or (before.waiting_since(id) is not none and @status(id) is :running(_))
+  }
+}
+
+// What a handover may do to each task.
+spec fn Kernel.has_only_handed_over(self, before: Kernel) -> Bool {
+  every id: TaskId {
+    @waiting_since(id) == before.waiting_since(id)
+      and (@status(id) == before.status(id)
+        or (before.status(id) == :with_built_in and @status(id) is :with_policy(_)))
+  }
 }

@@ -27,25 +27,20 @@ Starvation is Shown {
 // however many are waiting, and needs no help from the policy at fault.
 fn Kernel.watch(edit self) -> Starvation? {
   claim if result is none {
-    every slot in @slots.all {
-      if slot.is_waiting() { @now <= slot.since + @options.wait_limit }
-    }
+    identical(self, old self) and every id: TaskId { not @is_overdue(id) }
   }
 
-  claim (result is not none)
-    == (old @line.first() is some(slot) and @now > @slots.all[slot].since + @options.wait_limit)
-  claim if result is none { identical(self, old self) }
   claim if result is some(starvation) {
-    @in_charge is none
+    @is_overdue(starvation.task)
+      and @is_worst(starvation)
       and @line.first() == starvation.task.slot
-      and @slots.id(starvation.task.slot) == starvation.task
-      and @slots.all[starvation.task.slot].is_waiting()
-      and (every slot in @slots.all {
-        if slot.is_waiting() { @slots.all[starvation.task.slot].since <= slot.since }
-      })
-      and if old @in_charge is not none { @report.last_fallback == starvation }
+      and @in_charge is none
+      and starvation.replaced == old @in_charge
+      and @report.last_fallback
+        == if old @in_charge is none { old @report.last_fallback } else { starvation }
   }
 
+  claim identical(@slots, old @slots)
   claim cost.steps() <= @cores.size
 
   longest = try @line.first()
