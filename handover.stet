@@ -20,6 +20,11 @@ pub fn Kernel.handover_left(self) -> Size { @backlog }
 // Hands over one batch, longest waiters first. Each tick does this too, so call it only to finish a
 // handover sooner.
 pub fn Kernel.hand_over<P: Policy>(edit self, edit installed: Installed<P>) fails Error {
+  claim fails == not (old self).accepts(old installed.id)
+  claim if succeeds {
+    @has_handed_over(old self, min(@options.batch_size, old @handover_left()))
+  }
+
   @check_supplied(installed.id)
   @hand_over_batch(edit installed)
 }
@@ -27,9 +32,22 @@ pub fn Kernel.hand_over<P: Policy>(edit self, edit installed: Installed<P>) fail
 // A task keeps its place in the line and the time when it began to wait, or else frequent swaps
 // would hide starvation.
 simd fn Kernel.hand_over_batch<P: Policy>(edit self, edit installed: Installed<P>) {
-  claim @has_only_handed_over(old self)
+  claim @has_handed_over(old self, min(@options.batch_size, old @backlog))
 
-  for _ in 0..min(@options.batch_size, @backlog) { @offer(@take_from_backlog(), edit installed) }
+  for done in 0..min(@options.batch_size, @backlog) {
+    invariant @has_only_handed_over(old self)
+    invariant @line.waiters == old @line.waiters and @line.passed == old @line.passed + done
+    invariant @backlog == old @backlog - done and @last_ticket == old @last_ticket + done
+    invariant @slots.all.size == old @slots.all.size and every slot in 0..@slots.all.size {
+      @slots.all[slot].number == (old @slots.all)[slot].number
+    }
+
+    invariant every at in 0..done {
+      @slots.all[@line.waiters[old @line.passed + at].slot].ticket == old @last_ticket + 1 + at
+    }
+
+    @offer(@take_from_backlog(), edit installed)
+  }
 }
 
 // Gives a ticket to the backlog's longest waiter, which stays in the line, and returns its slot.

@@ -67,3 +67,19 @@ pub proof fn no_task_has_two_owners(kernel: Kernel, id: TaskId, core: Size) {
   claim (kernel.cores[core].running == id) == (kernel.status(id) == :running(core))
   claim if kernel.status(id) is :with_policy(_) { kernel.in_charge is not none }
 }
+
+// The backlog has each task that's still to be handed over, once, with the longest waiters first.
+pub proof fn backlog_is_exact(kernel: Kernel, id: TaskId) {
+  spec left = kernel.handover_left()
+
+  claim (kernel.in_charge is not none and kernel.status(id) == :with_built_in)
+    == any at in 0..left { kernel.in_backlog(at) == id }
+  claim every j in 0..left {
+    every i in 0..j {
+      kernel.in_backlog(i) != kernel.in_backlog(j)
+        and kernel.waiting_since(kernel.in_backlog(i)) is some(first)
+        and kernel.waiting_since(kernel.in_backlog(j)) is some(second)
+        and first <= second
+    }
+  }
+}

@@ -218,6 +218,24 @@ pub fn Kernel.tick<P: Policy>(
   // No task is lost, and no wait is restarted.
   claim every id: TaskId { @carries_over(old self, id) }
 
+  // It hands over the backlog's first batch, and no more.
+  claim every at in 0..old @handover_left() {
+    status = @status((old self).in_backlog(at))
+    if at >= @options.batch_size {
+      status is not :with_policy(_)
+    } else if succeeds and result is none {
+      status != :with_built_in
+    }
+  }
+
+  // No core idles while the built-in policy has a task. A fallback only gives it more afterward.
+  claim if succeeds and @has_idle_core() {
+    every id: TaskId {
+      @status(id) != :with_built_in
+        or (old @in_charge is not none and @slots.all[id.slot].ticket > old @last_void_ticket)
+    }
+  }
+
   // A policy is thrown out exactly when some task has waited past the limit.
   claim if succeeds and result is none {
     (every id: TaskId { not @is_overdue(id) })
@@ -247,6 +265,15 @@ pub fn Kernel.waiting_count(self) -> Size { @line.size }
 
 fn Kernel.schedule<P: Policy>(edit self, edit installed: Installed<P>) {
   require @in_charge is not none
+  claim every id: TaskId { @carries_over(old self, id) }
+  claim every at in 0..old @backlog {
+    status = @status((old self).in_backlog(at))
+    if at >= @options.batch_size { status is not :with_policy(_) } else { status != :with_built_in }
+  }
+
+  claim if @has_idle_core() {
+    every id: TaskId { @status(id) != :with_built_in }
+  }
 
   @hand_over_batch(edit installed)
 
@@ -274,10 +301,12 @@ simd fn Kernel.preempt<P: Policy>(edit self, edit installed: Installed<P>) {
 }
 
 simd fn Kernel.fill_idle_cores<P: Policy>(edit self, edit installed: Installed<P>) {
+  claim @backlog == 0 or not @has_idle_core()
   claim @has_only_started(old self)
 
   for core in 0..@cores.size {
     invariant @has_only_started(old self)
+    invariant @backlog == 0 or every filled in 0..core { @cores[filled].running is not none }
 
     if @cores[core].running is none { @fill(core, edit installed) }
   }
@@ -286,6 +315,10 @@ simd fn Kernel.fill_idle_cores<P: Policy>(edit self, edit installed: Installed<P
 // Finds a task for an idle core.
 inline fn Kernel.fill<P: Policy>(edit self, core: Size, edit installed: Installed<P>) {
   claim @has_only_started(old self)
+  claim @backlog <= old @backlog and (@backlog == 0 or @cores[core].running is not none)
+  claim every other in 0..@cores.size {
+    other == core or @cores[other].running == (old @cores)[other].running
+  }
 
   choice = installed.policy.pick(core, @cores)
   if installed.policy.slot_to_prefetch(core) is some(slot) { @slots.all.prefetch(slot) }
@@ -312,6 +345,10 @@ fn Kernel.fill_from_backlog(edit self, core: Size) {
 
 fn Kernel.schedule_built_in(edit self) {
   proved require @in_charge is none
+  claim every id: TaskId { @carries_over(old self, id) }
+  claim if @has_idle_core() {
+    every id: TaskId { @status(id) != :with_built_in }
+  }
 
   @end_time_slices()
   @fill_from_line()
@@ -332,10 +369,12 @@ simd fn Kernel.end_time_slices(edit self) {
 // The built-in policy has every waiting task, so its queue is the line.
 simd fn Kernel.fill_from_line(edit self) {
   proved require @in_charge is none
+  claim @line.size == 0 or not @has_idle_core()
   claim @has_only_started(old self)
 
   for core in 0..@cores.size {
     invariant @has_only_started(old self)
+    invariant every filled in 0..core { @cores[filled].running is not none }
 
     if @line.size == 0 { return }
     if @cores[core].running is none { @start_longest_waiter(core) }

@@ -40,7 +40,7 @@ fn Kernel.watch(edit self) -> Starvation? {
         == if old @in_charge is none { old @report.last_fallback } else { starvation }
   }
 
-  claim identical(@slots, old @slots)
+  claim identical(@slots, old @slots) and @has_idle_core() == (old self).has_idle_core()
   claim cost.steps() <= @cores.size
 
   longest = try @line.first()
