@@ -33,9 +33,11 @@ pub fn Kernel.hand_over<P: Policy>(edit self, edit installed: Installed<P>) fail
 // would hide starvation.
 simd fn Kernel.hand_over_batch<P: Policy>(edit self, edit installed: Installed<P>) {
   claim @has_handed_over(old self, min(@options.batch_size, old @backlog))
+  claim @has_told_policy(old self) and give_ticket.calls.size == @last_ticket - old @last_ticket
 
   for done in 0..min(@options.batch_size, @backlog) {
     invariant @has_only_handed_over(old self)
+    invariant @has_told_policy(old self) and give_ticket.calls.size == done
     invariant @line.waiters == old @line.waiters and @line.passed == old @line.passed + done
     invariant @backlog == old @backlog - done and @last_ticket == old @last_ticket + done
     invariant @slots.all.size == old @slots.all.size and every slot in 0..@slots.all.size {
@@ -87,7 +89,15 @@ fn Kernel.put_in_charge(edit self, policy: PolicyId?) {
 // Tells the policy in charge about a task that has just been given a ticket.
 inline fn Kernel.offer<P: Policy>(edit self, slot: u32, edit installed: Installed<P>) {
   require @in_charge is not none, @slots.all[slot].is_waiting()
-  claim every id: TaskId { @keeps(old self, id) }
+  claim @keeps_all_but(old self, @slots.id(slot))
+  claim @status(@slots.id(slot)) == (old self).status(@slots.id(slot))
+    and @slots.all[slot].since == (old @slots).all[slot].since
+  claim give_ticket.calls.size == 1
+  claim any give_ticket(_, ticket, task) returned _ {
+    ticket == Ticket { number: @slots.all[slot].ticket, task: @slots.id(slot) }
+      and task.id == ticket.task
+      and task.core == @slots.core(slot)
+  }
 
   var task = @slots.task(slot)
   wanted = installed.policy.place(task, @cores)
@@ -98,5 +108,5 @@ inline fn Kernel.offer<P: Policy>(edit self, slot: u32, edit installed: Installe
   }
 
   @cores[task.core].queued += 1
-  installed.policy.enqueue(Ticket { number: @slots.all[slot].ticket, task: task.id }, task)
+  give_ticket(edit installed, Ticket { number: @slots.all[slot].ticket, task: task.id }, task)
 }

@@ -44,6 +44,15 @@ pub type PolicyId = distinct Int
 // can't be copied, since two copies would hold the same tickets.
 pub unique type Installed<P: Policy> { pub readonly id: PolicyId, pub policy: P }
 
+// A claim can't ask about the calls of a trait's member, so it asks about those of these functions.
+inline fn give_ticket<P: Policy>(edit installed: Installed<P>, ticket: Ticket, task: Task) {
+  installed.policy.enqueue(ticket, task)
+}
+
+inline fn take_ticket_back<P: Policy>(edit installed: Installed<P>, ticket: Ticket, task: Task) {
+  installed.policy.withdraw(ticket, task)
+}
+
 // Puts a policy in charge, without visiting any task. No running task is stopped. Every earlier
 // ticket goes stale, so the outgoing policy isn't needed again and can be dropped. The ticks that
 // follow hand the waiting tasks over.

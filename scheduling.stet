@@ -142,6 +142,11 @@ pub type Kernel {
   }
   claim every pub method except [tick, install, install_built_in] { @in_charge == old @in_charge }
   claim every pub method { @options == old @options and @cores.size == old @cores.size }
+  // The policy in charge is given each ticket that's issued, once.
+  claim every pub method except [install, install_built_in] { @has_told_policy(old self) }
+  claim every pub method except [install, install_built_in] {
+    if succeeds { give_ticket.calls.size == @last_ticket - old @last_ticket }
+  }
 
 pub fn Kernel.new(options: Options) -> Kernel {
   Kernel { options, cores: List.filled(options.core_count, Core {}) }
@@ -185,6 +190,9 @@ pub fn Kernel.wake<P: Policy>(edit self, id: TaskId, edit installed: Installed<P
 pub fn Kernel.block<P: Policy>(edit self, id: TaskId, edit installed: Installed<P>) fails Error {
   claim fails == (not (old self).accepts(old installed.id) or (old self).status(id) == :exited)
   claim if succeeds { @status(id) == :blocked and @keeps_all_but(old self, id) }
+  claim if succeeds and (old self).status(id) is :with_policy(ticket) {
+    take_ticket_back(ticket: ticket) called
+  }
 
   @check_supplied(installed.id)
   slot = @slot_of(id)
@@ -195,6 +203,9 @@ pub fn Kernel.block<P: Policy>(edit self, id: TaskId, edit installed: Installed<
 pub fn Kernel.exit<P: Policy>(edit self, id: TaskId, edit installed: Installed<P>) fails Error {
   claim fails == (not (old self).accepts(old installed.id) or (old self).status(id) == :exited)
   claim if succeeds { @status(id) == :exited and @keeps_all_but(old self, id) }
+  claim if succeeds and (old self).status(id) is :with_policy(ticket) {
+    take_ticket_back(ticket: ticket) called
+  }
 
   @check_supplied(installed.id)
   slot = @slot_of(id)
@@ -266,6 +277,7 @@ pub fn Kernel.waiting_count(self) -> Size { @line.size }
 fn Kernel.schedule<P: Policy>(edit self, edit installed: Installed<P>) {
   require @in_charge is not none
   claim every id: TaskId { @carries_over(old self, id) }
+  claim @has_told_policy(old self) and give_ticket.calls.size == @last_ticket - old @last_ticket
   claim every at in 0..old @backlog {
     status = @status((old self).in_backlog(at))
     if at >= @options.batch_size { status is not :with_policy(_) } else { status != :with_built_in }
@@ -286,18 +298,34 @@ fn Kernel.schedule<P: Policy>(edit self, edit installed: Installed<P>) {
 simd fn Kernel.preempt<P: Policy>(edit self, edit installed: Installed<P>) {
   require @in_charge is not none
   claim @has_only_preempted(old self)
+  claim @has_told_policy(old self) and give_ticket.calls.size == @last_ticket - old @last_ticket
 
   for core in 0..@cores.size {
     invariant @has_only_preempted(old self)
+    invariant @has_told_policy(old self)
+      and give_ticket.calls.size == @last_ticket - old @last_ticket
 
     id = @cores[core].running else continue
     task = @running_task(id.slot)
     if installed.policy.should_preempt(task, @now - task.since) {
-      @stop(id.slot, core)
-      @begin_wait(id.slot)
-      @offer(id.slot, edit installed)
+      @requeue(id, core, edit installed)
     }
   }
+}
+
+inline fn Kernel.requeue<P: Policy>(
+  edit self,
+  id: TaskId,
+  core: Size,
+  edit installed: Installed<P>,
+) {
+  proved require @in_charge is not none and @cores.get(core)?.running == id
+  claim @has_just_queued(id) and @keeps_all_but(old self, id)
+  claim @has_told_policy(old self) and give_ticket.calls.size == @last_ticket - old @last_ticket
+
+  @stop(id.slot, core)
+  @begin_wait(id.slot)
+  @offer(id.slot, edit installed)
 }
 
 simd fn Kernel.fill_idle_cores<P: Policy>(edit self, edit installed: Installed<P>) {
