@@ -91,6 +91,7 @@ inline fn Kernel.offer<P: Policy>(edit self, slot: u32, edit installed: Installe
   require @in_charge is not none, @slots.all[slot].is_waiting()
   claim @keeps_all_but(old self, @slots.id(slot))
   claim @status(@slots.id(slot)) == (old self).status(@slots.id(slot))
+    and @slots.all[slot].ticket == (old @slots).all[slot].ticket
     and @slots.all[slot].since == (old @slots).all[slot].since
   claim give_ticket.calls.size == 1
   claim any give_ticket(_, ticket, task) returned _ {

@@ -49,6 +49,14 @@ inline fn give_ticket<P: Policy>(edit installed: Installed<P>, ticket: Ticket, t
   installed.policy.enqueue(ticket, task)
 }
 
+inline fn ask_to_pick<P: Policy>(
+  edit installed: Installed<P>,
+  core: Size,
+  cores: [Core],
+) -> Choice {
+  installed.policy.pick(core, cores)
+}
+
 inline fn take_ticket_back<P: Policy>(edit installed: Installed<P>, ticket: Ticket, task: Task) {
   installed.policy.withdraw(ticket, task)
 }

@@ -83,6 +83,9 @@ pub type Kernel {
 }
   // Every slot's index fits in a TaskId.
   claim @slots.all.size <= max_slots
+  // No task is ever on a core that doesn't exist, or queued on one.
+  claim @cores.size == @options.core_count
+  claim every index in 0..@slots.all.size { @slots.core(u32(index)) < @cores.size }
   // A task's state names its one owner, and the cores agree with it.
   claim every index, slot in @slots.all {
     if slot.state == running {
@@ -141,7 +144,7 @@ pub type Kernel {
     @now == old @now and @report.last_fallback == old @report.last_fallback
   }
   claim every pub method except [tick, install, install_built_in] { @in_charge == old @in_charge }
-  claim every pub method { @options == old @options and @cores.size == old @cores.size }
+  claim every pub method { @options == old @options }
   // The policy in charge is given each ticket that's issued, once.
   claim every pub method except [install, install_built_in] { @has_told_policy(old self) }
   claim every pub method except [install, install_built_in] {
@@ -229,6 +232,12 @@ pub fn Kernel.tick<P: Policy>(
   // No task is lost, and no wait is restarted.
   claim every id: TaskId { @carries_over(old self, id) }
 
+  // An invalid choice is never carried out, and a core isn't left idle after a valid one.
+  claim @runs_only_valid_choices(old self)
+  claim if succeeds and old @in_charge is not none {
+    every core in 0..@cores.size { @has_asked_for(core) }
+  }
+
   // It hands over the backlog's first batch, and no more.
   claim every at in 0..old @handover_left() {
     status = @status((old self).in_backlog(at))
@@ -278,6 +287,8 @@ fn Kernel.schedule<P: Policy>(edit self, edit installed: Installed<P>) {
   require @in_charge is not none
   claim every id: TaskId { @carries_over(old self, id) }
   claim @has_told_policy(old self) and give_ticket.calls.size == @last_ticket - old @last_ticket
+  claim @runs_only_valid_choices(old self)
+  claim every core in 0..@cores.size { @has_asked_for(core) }
   claim every at in 0..old @backlog {
     status = @status((old self).in_backlog(at))
     if at >= @options.batch_size { status is not :with_policy(_) } else { status != :with_built_in }
@@ -291,7 +302,29 @@ fn Kernel.schedule<P: Policy>(edit self, edit installed: Installed<P>) {
 
   // All preemptions come first, so that any core can pick any of the preempted tasks.
   @preempt(edit installed)
+  prove @has_told_policy(old self)
+  prove every id: TaskId {
+    if @status(id) is :running(_) { @keeps(old self, id) }
+  }
+
+  spec queued = self
   @fill_idle_cores(edit installed)
+  prove every id: TaskId {
+    if @status(id) is :running(core) and queued.status(id) is :with_policy(ticket) {
+      ticket == Ticket { number: @latest_ticket(id), task: id }
+        and (old self).was_chosen(ticket, core)
+    }
+  }
+
+  prove every id: TaskId {
+    if @status(id) is :running(_) and queued.status(id) == :with_built_in {
+      @latest_ticket(id) <= old @last_void_ticket
+    }
+  }
+
+  prove every id: TaskId {
+    if queued.status(id) is :running(_) { @keeps(old self, id) }
+  }
 }
 
 // The loops over cores and batches are `simd` for its faster bit instructions, and not for vectors.
@@ -329,11 +362,15 @@ inline fn Kernel.requeue<P: Policy>(
 }
 
 simd fn Kernel.fill_idle_cores<P: Policy>(edit self, edit installed: Installed<P>) {
+  claim @has_only_run_chosen(old self)
+  claim every core in 0..@cores.size { @has_asked_for(core) }
   claim @backlog == 0 or not @has_idle_core()
   claim @has_only_started(old self)
 
   for core in 0..@cores.size {
     invariant @has_only_started(old self)
+    invariant @has_only_run_chosen(old self)
+    invariant every filled in 0..core { @has_asked_for(filled) }
     invariant @backlog == 0 or every filled in 0..core { @cores[filled].running is not none }
 
     if @cores[core].running is none { @fill(core, edit installed) }
@@ -343,12 +380,14 @@ simd fn Kernel.fill_idle_cores<P: Policy>(edit self, edit installed: Installed<P
 // Finds a task for an idle core.
 inline fn Kernel.fill<P: Policy>(edit self, core: Size, edit installed: Installed<P>) {
   claim @has_only_started(old self)
+  claim @has_only_run_chosen(old self)
+  claim @has_asked_for(core)
   claim @backlog <= old @backlog and (@backlog == 0 or @cores[core].running is not none)
   claim every other in 0..@cores.size {
     other == core or @cores[other].running == (old @cores)[other].running
   }
 
-  choice = installed.policy.pick(core, @cores)
+  choice = ask_to_pick(edit installed, core, @cores)
   if installed.policy.slot_to_prefetch(core) is some(slot) { @slots.all.prefetch(slot) }
   if @carry_out_choice(core, choice) is some(fault) {
     @refuse(core, fault, edit installed)
@@ -363,6 +402,9 @@ inline fn Kernel.fill<P: Policy>(edit self, core: Size, edit installed: Installe
 // since that policy would be left holding a stale ticket through no fault of its own.
 fn Kernel.fill_from_backlog(edit self, core: Size) {
   proved require @backlog > 0
+  claim @cores[core].running is some(id)
+    and (old self).status(id) == :with_built_in
+    and @keeps_all_but(old self, id)
   claim @has_only_started(old self)
 
   @backlog -= 1
