@@ -86,6 +86,7 @@ pub type Kernel {
   // No task is ever on a core that doesn't exist, or queued on one.
   claim @cores.size == @options.core_count
   claim every index in 0..@slots.all.size { @slots.core(u32(index)) < @cores.size }
+  claim if @cores.size > wide_core { @slots.wide_cores.size == @slots.all.size }
   // A task's state names its one owner, and the cores agree with it.
   claim every index, slot in @slots.all {
     if slot.state == running {

@@ -104,6 +104,21 @@ test "a task can be queued and run on a core whose number doesn't fit in its slo
   expect kernel.cores[core].running is none
 }
 
+test "wide cores are kept apart, and a slot's next task doesn't inherit one" {
+  var kernel = Kernel(Options { core_count: each(65_536, 65_537), wait_limit: 1s })
+  var puppet = kernel.install(Puppet {})
+  cores = [0, kernel.cores.size - 1, 1, 65_535]
+  tasks = cores.map(core => {
+    puppet.policy.placement = core
+    kernel.spawn(edit puppet)
+  })
+
+  kernel.exit(tasks[1], edit puppet)
+  puppet.policy.placement = -1
+  expect kernel.task(kernel.spawn(edit puppet))?.core == 4
+  for index in [0, 2, 3] { expect kernel.task(tasks[index])?.core == cores[index] }
+}
+
 test "the clock neither goes back nor sticks at its end" {
   var kernel = Kernel(Options { core_count: 1, wait_limit: 1s })
   var plain = kernel.install_built_in()

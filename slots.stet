@@ -37,8 +37,8 @@ inline fn Slot.is_waiting(self) -> Bool { @state < running }
 type Slots {
   all: List<Slot> = [],
 
-  // These are indexed by slot, and stay empty until they're needed. The priorities are in pages, so
-  // that the first wide one doesn't cause a pause in a kernel that has many tasks.
+  // These are indexed by slot, and stay empty unless they're needed. So that the first wide value
+  // doesn't cause a pause, the cores grow along with the slots, and the priorities are in pages.
   wide_cores: List<Size> = [],
   wide_priorities: List<List<Int>> = [],
 }
@@ -68,7 +68,7 @@ inline fn Slots.set_core(edit self, slot: u32, core: Size) {
     @all[slot].core = u16(core)
   } else {
     @all[slot].core = wide_core
-    set_wide_core(edit @wide_cores, slot, core)
+    @wide_cores[slot] = core
   }
 }
 
@@ -82,11 +82,6 @@ inline fn Slots.set_priority(edit self, slot: u32, priority: Int) {
   narrow = i8.of(priority) else wide_priority
   @all[slot].priority = narrow
   if narrow == wide_priority { set_wide_priority(edit @wide_priorities, slot, priority) }
-}
-
-fn set_wide_core(edit cores: List<Size>, slot: u32, core: Size) {
-  if slot >= cores.size { cores.grow_to(Int(slot) + 1, 0) }
-  cores[slot] = core
 }
 
 fn set_wide_priority(edit pages: List<List<Int>>, slot: u32, priority: Int) {

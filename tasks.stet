@@ -72,6 +72,7 @@ inline fn Kernel.add_task(edit self, priority: Int) -> u32 fails Error {
     @slots.all[slot] = added
   } else {
     push_smoothly(edit @slots.all, added, item_bytes: 40)
+    if @cores.size > wide_core { push_smoothly(edit @slots.wide_cores, 0, item_bytes: 8) }
   }
 
   @slots.set_core(slot, core)
