@@ -90,16 +90,7 @@ fn Kernel.refuse<P: Policy>(edit self, core: Size, fault: Fault, edit installed:
 spec fn Kernel.is_valid_choice(self, core: Size, choice: Choice) -> Bool {
   match choice {
     :idle => true
-    :steal(ticket) => @is_current(ticket)
-    :run(ticket) => @is_current(ticket) and @slots.core(ticket.task.slot) == core
+    :steal(ticket) => @status(ticket.task) == :with_policy(ticket)
+    :run(ticket) => @status(ticket.task) == :with_policy(ticket) and @queued_on(ticket.task) == core
   }
-}
-
-// Whether the ticket was issued since the last swap, and its task is still waiting under it.
-spec fn Kernel.is_current(self, ticket: Ticket) -> Bool {
-  @last_void_ticket < ticket.number <= @last_ticket
-    and @slots.all.get(ticket.task.slot) is some(slot)
-    and slot.number == ticket.task.number
-    and slot.is_waiting()
-    and slot.ticket == ticket.number
 }

@@ -57,6 +57,14 @@ inline fn ask_to_pick<P: Policy>(
   installed.policy.pick(core, cores)
 }
 
+inline fn ask_to_preempt<P: Policy>(
+  edit installed: Installed<P>,
+  task: Task,
+  ran: Duration,
+) -> Bool {
+  installed.policy.should_preempt(task, ran)
+}
+
 inline fn take_ticket_back<P: Policy>(edit installed: Installed<P>, ticket: Ticket, task: Task) {
   installed.policy.withdraw(ticket, task)
 }
@@ -65,6 +73,9 @@ inline fn take_ticket_back<P: Policy>(edit installed: Installed<P>, ticket: Tick
 // ticket goes stale, so the outgoing policy isn't needed again and can be dropped. The ticks that
 // follow hand the waiting tasks over.
 pub fn Kernel.install<P: Policy>(edit self, take policy: P) -> Installed<P> {
+  claim @in_charge == result.id and @handover_left() == @waiting_count()
+  claim @has_only_voided_tickets(old self)
+
   @last_policy += 1
   @put_in_charge(@last_policy)
   var installed = Installed { id: @last_policy, policy }
@@ -75,6 +86,7 @@ pub fn Kernel.install<P: Policy>(edit self, take policy: P) -> Installed<P> {
 // Puts the built-in policy in charge, as it is in a new kernel, and returns something to pass to
 // the calls that take a policy.
 pub fn Kernel.install_built_in(edit self) -> Installed<NoPolicy> {
+  claim @in_charge is none and @has_only_voided_tickets(old self)
   claim cost.steps() <= 2 * @cores.size
 
   installed = @install(NoPolicy {})

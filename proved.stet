@@ -88,3 +88,10 @@ pub proof fn backlog_is_exact(kernel: Kernel, id: TaskId) {
     }
   }
 }
+
+// The wait that the claims are about is the one that a caller sees.
+pub proof fn wait_is_as_shown(kernel: Kernel, id: TaskId) {
+  claim if kernel.waiting_since(id) is some(since) and kernel.task(id) returns task {
+    task?.since == since
+  }
+}

@@ -153,6 +153,8 @@ pub type Kernel {
   }
 
 pub fn Kernel.new(options: Options) -> Kernel {
+  claim result.in_charge is none and every id: TaskId { result.status(id) == :exited }
+
   Kernel { options, cores: List.filled(options.core_count, Core {}) }
 }
 
@@ -239,6 +241,9 @@ pub fn Kernel.tick<P: Policy>(
     every core in 0..@cores.size { @has_asked_for(core) }
   }
 
+  // A policy's tasks keep running until it says otherwise, even during a handover.
+  claim if old @in_charge is not none { @has_only_stopped_when_told(old self) }
+
   // It hands over the backlog's first batch, and no more.
   claim every at in 0..old @handover_left() {
     status = @status((old self).in_backlog(at))
@@ -290,6 +295,7 @@ fn Kernel.schedule<P: Policy>(edit self, edit installed: Installed<P>) {
   claim @has_told_policy(old self) and give_ticket.calls.size == @last_ticket - old @last_ticket
   claim @runs_only_valid_choices(old self)
   claim every core in 0..@cores.size { @has_asked_for(core) }
+  claim @has_only_stopped_when_told(old self)
   claim every at in 0..old @backlog {
     status = @status((old self).in_backlog(at))
     if at >= @options.batch_size { status is not :with_policy(_) } else { status != :with_built_in }
@@ -331,17 +337,17 @@ fn Kernel.schedule<P: Policy>(edit self, edit installed: Installed<P>) {
 // The loops over cores and batches are `simd` for its faster bit instructions, and not for vectors.
 simd fn Kernel.preempt<P: Policy>(edit self, edit installed: Installed<P>) {
   require @in_charge is not none
-  claim @has_only_preempted(old self)
+  claim @has_only_preempted(old self) and @has_only_stopped_when_told(old self)
   claim @has_told_policy(old self) and give_ticket.calls.size == @last_ticket - old @last_ticket
 
   for core in 0..@cores.size {
-    invariant @has_only_preempted(old self)
+    invariant @has_only_preempted(old self) and @has_only_stopped_when_told(old self)
     invariant @has_told_policy(old self)
       and give_ticket.calls.size == @last_ticket - old @last_ticket
 
     id = @cores[core].running else continue
     task = @running_task(id.slot)
-    if installed.policy.should_preempt(task, @now - task.since) {
+    if ask_to_preempt(edit installed, task, @now - task.since) {
       @requeue(id, core, edit installed)
     }
   }
