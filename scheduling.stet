@@ -244,6 +244,9 @@ pub fn Kernel.tick<P: Policy>(
   // A policy's tasks keep running until it says otherwise, even during a handover.
   claim if old @in_charge is not none { @has_only_stopped_when_told(old self) }
 
+  // The built-in policy runs the longest waiters first.
+  claim if old @in_charge is none { @has_started_in_order(old self) }
+
   // It hands over the backlog's first batch, and no more.
   claim every at in 0..old @handover_left() {
     status = @status((old self).in_backlog(at))
@@ -422,6 +425,7 @@ fn Kernel.fill_from_backlog(edit self, core: Size) {
 
 fn Kernel.schedule_built_in(edit self) {
   proved require @in_charge is none
+  claim @has_started_in_order(old self)
   claim every id: TaskId { @carries_over(old self, id) }
   claim if @has_idle_core() {
     every id: TaskId { @status(id) != :with_built_in }
@@ -446,11 +450,13 @@ simd fn Kernel.end_time_slices(edit self) {
 // The built-in policy has every waiting task, so its queue is the line.
 simd fn Kernel.fill_from_line(edit self) {
   proved require @in_charge is none
+  claim @has_started_in_order(old self)
   claim @line.size == 0 or not @has_idle_core()
   claim @has_only_started(old self)
 
   for core in 0..@cores.size {
     invariant @has_only_started(old self)
+    invariant @has_started_in_order(old self)
     invariant every filled in 0..core { @cores[filled].running is not none }
 
     if @line.size == 0 { return }
@@ -460,6 +466,7 @@ simd fn Kernel.fill_from_line(edit self) {
 
 inline fn Kernel.start_longest_waiter(edit self, core: Size) {
   proved require @in_charge is none
+  claim @has_started_in_order(old self)
   claim @has_only_started(old self)
 
   slot = @line.pop_first(later => @slots.all.prefetch(later)) else panic("a task is waiting")

@@ -193,3 +193,14 @@ spec fn Kernel.has_only_stopped_when_told(self, before: Kernel) -> Bool {
     }
   }
 }
+
+// Whether no task has started ahead of one that had waited longer.
+spec fn Kernel.has_started_in_order(self, before: Kernel) -> Bool {
+  every started: TaskId {
+    if @status(started) is :running(_) and before.waiting_since(started) is some(since) {
+      every left: TaskId {
+        if @waiting_since(left) is some(other) { since <= other }
+      }
+    }
+  }
+}
