@@ -257,11 +257,13 @@ pub fn Kernel.tick<P: Policy>(
     }
   }
 
+  claim if succeeds and result is none { @has_advanced_handover(old self) }
+
   // No core idles while the built-in policy has a task. A fallback only gives it more afterward.
   claim if succeeds and @has_idle_core() {
     every id: TaskId {
       @status(id) != :with_built_in
-        or (old @in_charge is not none and @slots.all[id.slot].ticket > old @last_void_ticket)
+        or (old @in_charge is not none and @latest_ticket(id) > old @last_void_ticket)
     }
   }
 
@@ -299,6 +301,7 @@ fn Kernel.schedule<P: Policy>(edit self, edit installed: Installed<P>) {
   claim @runs_only_valid_choices(old self)
   claim every core in 0..@cores.size { @has_asked_for(core) }
   claim @has_only_stopped_when_told(old self)
+  claim @has_advanced_handover(old self)
   claim every at in 0..old @backlog {
     status = @status((old self).in_backlog(at))
     if at >= @options.batch_size { status is not :with_policy(_) } else { status != :with_built_in }
@@ -374,13 +377,14 @@ inline fn Kernel.requeue<P: Policy>(
 simd fn Kernel.fill_idle_cores<P: Policy>(edit self, edit installed: Installed<P>) {
   claim @has_only_run_chosen(old self)
   claim every core in 0..@cores.size { @has_asked_for(core) }
-  claim @backlog == 0 or not @has_idle_core()
+  claim @backlog <= old @backlog and (@backlog == 0 or not @has_idle_core())
   claim @has_only_started(old self)
 
   for core in 0..@cores.size {
     invariant @has_only_started(old self)
     invariant @has_only_run_chosen(old self)
     invariant every filled in 0..core { @has_asked_for(filled) }
+    invariant @backlog <= old @backlog
     invariant @backlog == 0 or every filled in 0..core { @cores[filled].running is not none }
 
     if @cores[core].running is none { @fill(core, edit installed) }

@@ -204,3 +204,10 @@ spec fn Kernel.has_started_in_order(self, before: Kernel) -> Bool {
     }
   }
 }
+
+// Whether the backlog has shrunk by a batch, and none of the policy's tasks has left it but to run.
+spec fn Kernel.has_advanced_handover(self, before: Kernel) -> Bool {
+  @backlog <= max(before.backlog - @options.batch_size, 0) and every id: TaskId {
+    if before.status(id) is :with_policy(_) { @keeps(before, id) or @status(id) is :running(_) }
+  }
+}
