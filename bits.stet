@@ -1,4 +1,4 @@
-// What proofs need to know about the bits of a word.
+// Operations on the bits of a word, with claims that spare their callers' proofs the arithmetic.
 
 pub const all_bits: u32 = 0xffff_ffff
 

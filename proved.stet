@@ -36,7 +36,8 @@ pub type Call =
 
 // Has every call proved to keep the claims on Kernel.
 pub fn make_call(edit kernel: Kernel, call: Call, edit policy: Installed<Arbitrary>) {
-  // A call's work doesn't depend on the number of tasks. A spawn's may, for a wide priority's page.
+  // A call's work doesn't depend on the number of tasks. A spawn's can, if it has to extend the
+  // pages of wide priorities.
   claim if call is not :spawn(_) {
     cost.steps() <= 40 * (kernel.cores.size + kernel.options.batch_size)
   }

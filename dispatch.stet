@@ -1,0 +1,213 @@
+// How a tick decides what each core runs, under a supplied policy or the built-in one.
+
+part of scheduling
+
+fn Kernel.schedule<P: Policy>(edit self, edit installed: Installed<P>) {
+  require @in_charge is not none
+  claim every id: TaskId { @carries_over(old self, id) }
+  claim @has_told_policy(old self) and give_ticket.calls.size == @last_ticket - old @last_ticket
+  claim @runs_only_valid_choices(old self)
+  claim every core in 0..@cores.size { @has_asked_for(core) }
+  claim @has_only_stopped_when_told(old self)
+  claim @has_advanced_handover(old self)
+  claim every at in 0..old @backlog {
+    status = @status((old self).in_backlog(at))
+    if at >= @options.batch_size { status is not :with_policy(_) } else { status != :with_built_in }
+  }
+
+  claim if @has_idle_core() {
+    every id: TaskId { @status(id) != :with_built_in }
+  }
+
+  @hand_over_batch(edit installed)
+
+  // All preemptions come first, so that any core can pick any of the preempted tasks.
+  @preempt(edit installed)
+  prove @has_told_policy(old self)
+  prove every id: TaskId {
+    if @status(id) is :running(_) { @keeps(old self, id) }
+  }
+
+  spec queued = self
+  @fill_idle_cores(edit installed)
+  prove every id: TaskId {
+    if @status(id) is :running(core) and queued.status(id) is :with_policy(ticket) {
+      ticket == Ticket { number: @latest_ticket(id), task: id }
+        and (old self).was_chosen(ticket, core)
+    }
+  }
+
+  prove every id: TaskId {
+    if @status(id) is :running(_) and queued.status(id) == :with_built_in {
+      @latest_ticket(id) <= old @last_void_ticket
+    }
+  }
+
+  prove every id: TaskId {
+    if queued.status(id) is :running(_) { @keeps(old self, id) }
+  }
+}
+
+// The loops over cores and batches are `simd` for its faster bit instructions, and not for vectors.
+simd fn Kernel.preempt<P: Policy>(edit self, edit installed: Installed<P>) {
+  require @in_charge is not none
+  claim @has_only_preempted(old self) and @has_only_stopped_when_told(old self)
+  claim @has_told_policy(old self) and give_ticket.calls.size == @last_ticket - old @last_ticket
+
+  for core in 0..@cores.size {
+    invariant @has_only_preempted(old self) and @has_only_stopped_when_told(old self)
+    invariant @has_told_policy(old self)
+      and give_ticket.calls.size == @last_ticket - old @last_ticket
+
+    id = @cores[core].running else continue
+    task = @running_task(id.slot)
+    if ask_to_preempt(edit installed, task, @now - task.since) {
+      @requeue(id, core, edit installed)
+    }
+  }
+}
+
+inline fn Kernel.requeue<P: Policy>(
+  edit self,
+  id: TaskId,
+  core: Size,
+  edit installed: Installed<P>,
+) {
+  proved require @in_charge is not none and @cores.get(core)?.running == id
+  claim @has_just_queued(id) and @keeps_all_but(old self, id)
+  claim @has_told_policy(old self) and give_ticket.calls.size == @last_ticket - old @last_ticket
+
+  @stop(id.slot, core)
+  @begin_wait(id.slot)
+  @offer(id.slot, edit installed)
+}
+
+simd fn Kernel.fill_idle_cores<P: Policy>(edit self, edit installed: Installed<P>) {
+  claim @has_only_run_chosen(old self)
+  claim every core in 0..@cores.size { @has_asked_for(core) }
+  claim @backlog <= old @backlog and (@backlog == 0 or not @has_idle_core())
+  claim @has_only_started(old self)
+
+  for core in 0..@cores.size {
+    invariant @has_only_started(old self)
+    invariant @has_only_run_chosen(old self)
+    invariant every filled in 0..core { @has_asked_for(filled) }
+    invariant @backlog <= old @backlog
+    invariant @backlog == 0 or every filled in 0..core { @cores[filled].running is not none }
+
+    if @cores[core].running is none { @fill(core, edit installed) }
+  }
+}
+
+// Finds a task for an idle core.
+inline fn Kernel.fill<P: Policy>(edit self, core: Size, edit installed: Installed<P>) {
+  claim @has_only_started(old self)
+  claim @has_only_run_chosen(old self)
+  claim @has_asked_for(core)
+  claim @backlog <= old @backlog and (@backlog == 0 or @cores[core].running is not none)
+  claim every other in 0..@cores.size {
+    other == core or @cores[other].running == (old @cores)[other].running
+  }
+
+  choice = ask_to_pick(edit installed, core, @cores)
+  if installed.policy.slot_to_prefetch(core) is some(slot) { @slots.all.prefetch(slot) }
+  if @carry_out_choice(core, choice) is some(fault) {
+    @refuse(core, fault, edit installed)
+  } else if choice is not :idle {
+    return
+  }
+
+  if @backlog > 0 { @fill_from_backlog(core) }
+}
+
+// The built-in policy runs its longest waiter. It never takes one of the other policy's tasks,
+// since that policy would be left holding a stale ticket through no fault of its own.
+fn Kernel.fill_from_backlog(edit self, core: Size) {
+  proved require @backlog > 0
+  claim @cores[core].running is some(id)
+    and (old self).status(id) == :with_built_in
+    and @keeps_all_but(old self, id)
+  claim @has_only_started(old self)
+
+  @backlog -= 1
+  slot = @line.step(later => @slots.all.prefetch(later))
+  @line.remove(@slots.place(slot))
+  start(edit @slots, slot, edit @cores, core, @now)
+}
+
+fn Kernel.schedule_built_in(edit self) {
+  proved require @in_charge is none
+  claim @has_started_in_order(old self)
+  claim every id: TaskId { @carries_over(old self, id) }
+  claim if @has_idle_core() {
+    every id: TaskId { @status(id) != :with_built_in }
+  }
+
+  @end_time_slices()
+  @fill_from_line()
+}
+
+simd fn Kernel.end_time_slices(edit self) {
+  claim @has_only_preempted(old self)
+
+  for core in 0..@cores.size {
+    id = @cores[core].running else continue
+    if @now.micros() - @slots.all[id.slot].since.micros() >= @options.time_slice.micros() {
+      @stop(id.slot, core)
+      @begin_wait(id.slot)
+    }
+  }
+}
+
+// The built-in policy has every waiting task, so its queue is the line.
+simd fn Kernel.fill_from_line(edit self) {
+  proved require @in_charge is none
+  claim @has_started_in_order(old self)
+  claim @line.size == 0 or not @has_idle_core()
+  claim @has_only_started(old self)
+
+  for core in 0..@cores.size {
+    invariant @has_only_started(old self)
+    invariant @has_started_in_order(old self)
+    invariant every filled in 0..core { @cores[filled].running is not none }
+
+    if @line.size == 0 { return }
+    if @cores[core].running is none { @start_longest_waiter(core) }
+  }
+}
+
+inline fn Kernel.start_longest_waiter(edit self, core: Size) {
+  proved require @in_charge is none
+  claim @has_started_in_order(old self)
+  claim @has_only_started(old self)
+
+  slot = @line.pop_first(later => @slots.all.prefetch(later)) else panic("a task is waiting")
+  start(edit @slots, slot, edit @cores, core, @now)
+}
+
+// What a tick's preemptions may do to each task.
+spec fn Kernel.has_only_preempted(self, before: Kernel) -> Bool {
+  every id: TaskId {
+    @keeps(before, id) or (before.status(id) is :running(_) and @has_just_queued(id))
+  }
+}
+
+// What filling idle cores may do to each task.
+spec fn Kernel.has_only_started(self, before: Kernel) -> Bool {
+  every id: TaskId {
+    @keeps(before, id)
+      or (before.waiting_since(id) is not none
+        and @status(id) is :running(_)
+        and @latest_ticket(id) == before.latest_ticket(id))
+  }
+}
+
+// Whether each task that has started was the built-in policy's, or was validly chosen for its core.
+spec fn Kernel.has_only_run_chosen(self, before: Kernel) -> Bool {
+  every id: TaskId {
+    if @status(id) is :running(core) and before.status(id) is :with_policy(ticket) {
+      ask_to_pick(core: core) returned :steal(ticket)
+        or (ask_to_pick(core: core) returned :run(ticket) and before.queued_on(id) == core)
+    }
+  }
+}
