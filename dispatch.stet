@@ -23,29 +23,7 @@ fn Kernel.schedule<P: Policy>(edit self, edit installed: Installed<P>) {
 
   // All preemptions come first, so that any core can pick any of the preempted tasks.
   @preempt(edit installed)
-  prove @has_told_policy(old self)
-  prove every id: TaskId {
-    if @status(id) is :running(_) { @keeps(old self, id) }
-  }
-
-  spec queued = self
   @fill_idle_cores(edit installed)
-  prove every id: TaskId {
-    if @status(id) is :running(core) and queued.status(id) is :with_policy(ticket) {
-      ticket == Ticket { number: @latest_ticket(id), task: id }
-        and (old self).was_chosen(ticket, core)
-    }
-  }
-
-  prove every id: TaskId {
-    if @status(id) is :running(_) and queued.status(id) == :with_built_in {
-      @latest_ticket(id) <= old @last_void_ticket
-    }
-  }
-
-  prove every id: TaskId {
-    if queued.status(id) is :running(_) { @keeps(old self, id) }
-  }
 }
 
 // The loops over cores and batches are `simd` for its faster bit instructions, and not for vectors.
@@ -56,8 +34,6 @@ simd fn Kernel.preempt<P: Policy>(edit self, edit installed: Installed<P>) {
 
   for core in 0..@cores.size {
     invariant @has_only_preempted(old self) and @has_only_stopped_when_told(old self)
-    invariant @has_told_policy(old self)
-      and give_ticket.calls.size == @last_ticket - old @last_ticket
 
     id = @cores[core].running else continue
     task = @running_task(id.slot)
@@ -167,8 +143,6 @@ simd fn Kernel.fill_from_line(edit self) {
   claim @has_only_started(old self)
 
   for core in 0..@cores.size {
-    invariant @has_only_started(old self)
-    invariant @has_started_in_order(old self)
     invariant every filled in 0..core { @cores[filled].running is not none }
 
     if @line.size == 0 { return }

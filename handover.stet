@@ -36,17 +36,7 @@ simd fn Kernel.hand_over_batch<P: Policy>(edit self, edit installed: Installed<P
   claim @has_told_policy(old self) and give_ticket.calls.size == @last_ticket - old @last_ticket
 
   for done in 0..min(@options.batch_size, @backlog) {
-    invariant @has_only_handed_over(old self)
     invariant @has_told_policy(old self) and give_ticket.calls.size == done
-    invariant @line.waiters == old @line.waiters and @line.passed == old @line.passed + done
-    invariant @backlog == old @backlog - done and @last_ticket == old @last_ticket + done
-    invariant @slots.all.size == old @slots.all.size and every slot in 0..@slots.all.size {
-      @slots.all[slot].number == (old @slots.all)[slot].number
-    }
-
-    invariant every at in 0..done {
-      @slots.all[@line.waiters[old @line.passed + at].slot].ticket == old @last_ticket + 1 + at
-    }
 
     @offer(@take_from_backlog(), edit installed)
   }

@@ -121,10 +121,10 @@ inline fn WaitLine.first_place(self) -> Place {
 
   block = @blocks.front
   place = Place { block, offset: Offset(lowest(@blocks.links[block].live)) }
-  prove @is_used(@waiters[0].place)
-  prove @is_used(place)
+
+  // This place is some waiter's, and the first waiter's can't come before it.
+  prove @is_used(@waiters[0].place) and @is_used(place)
   prove not @is_before(@waiters[0].place, place)
-  prove @index_of(place) == 0
   place
 }
 
@@ -155,9 +155,6 @@ pub inline fn WaitLine.remove(edit self, place: Place) {
 
   live = without(@blocks.links[place.block].live, place.offset)
   prove @is_used(place)
-  prove every i, waiter in @waiters {
-    if i != at and waiter.place.block == place.block { is_set(live, waiter.place.offset) }
-  }
 
   @blocks.set_live(place.block, live)
   @size -= 1
@@ -219,10 +216,10 @@ pub inline fn WaitLine.step(edit self, foresee: fn(u32)) -> u32 {
     @look_ahead(block, foresee)
   }
 
+  // This place is still to be passed, and the next waiter's can't come before it.
   spec place = Place { block, offset: u8(lowest(ahead)) }
   prove @is_used(place) and not @is_passed(place)
   prove not @is_before(next, place)
-  prove @index_of(place) == @passed
   @cursor.block = block
   @cursor.ahead = without_lowest(ahead)
   @passed = proof_only(@passed + 1)
