@@ -62,15 +62,42 @@ bench/main.stet keeps 64 cores busy, with batches of 256. These are its times on
 A policy with many tasks runs faster if it implements `slot_to_prefetch`, which is optional. `StrictPriority` is fastest with up to 64 different priorities, and keeps any others in a sorted map.
 
 ## What's proved
-These are proved for calls that return, and with a policy whose answers could be anything (proved.stet).
-- No task is on two cores, or on a core and with a policy. A task counts as running on a core exactly when that core is running it, and no task is with a policy while the built-in one is in charge.
-- The step that carries out a choice starts the chosen task exactly when its ticket is current and it's queued on that core or stolen. A refused choice changes nothing there, and no choice starts or stops a task that the policy doesn't have. The step that carries out a placement accepts exactly the cores that exist.
-- A swap moves the policy's tasks to the built-in policy, leaves all the others where they are, and restarts no task's wait.
-- The watch acts exactly when the task at the front of the line has waited past the limit. It then leaves the built-in policy in charge, and names that task.
+These hold for every call that returns, under a policy whose answers could be anything. The claims are on `Kernel` and its calls, in the terms of terms.stet, and a few more are in proved.stet. A program that imports the package proves some of them again for its own policies, which takes about half a minute the first time.
+
+**No task is lost or run twice.**
+- Every runnable task is on one core, or with the policy in charge, or with the built-in policy. A task counts as running on a core exactly when that core is running it.
+- `spawn`, `wake`, `block` and `exit` do as they say, and leave every other task's owner, ticket, queue and wait alone. A tick, a swap and a handover don't change which tasks are runnable.
+- The policy in charge is given the ticket of each task that it has, once, and is told if that task blocks or exits.
+- A call only fails for the reasons that `Error` lists, and then changes nothing in the kernel.
+
+**An invalid choice is never carried out.**
+- If a tick starts one of the policy's tasks, the policy chose it for that core in that tick, with its current ticket, and either had it on that core's queue or said `steal`. A core isn't left idle after a valid choice.
+- A choice that's carried out changes no other task, and no task is ever queued on a core that doesn't exist.
+
+**Starvation is always noticed, and nothing else throws a policy out.**
+- A tick returns a starving task exactly when some task has waited past the limit, and no task has waited longer than the one that it names. The built-in policy is then in charge. If a policy was thrown out, `report.last_fallback` names that task too.
+- Apart from that, only an install changes which policy is in charge, and no call restarts the wait of a task that's still waiting.
+- While it's in charge, the built-in policy never starts a task ahead of one that has waited longer.
+
+**Tasks keep running during a swap, and pauses stay short.**
+- An install stops no task. While a policy is in charge, a tick only stops a task if that policy says to.
+- `handover_left()` counts exactly the tasks that are still to be handed over. A tick or a `hand_over` moves one batch of them, longest waiters first, and they stay with the new policy until they run, block or exit, or it's replaced.
+- No core is idle for a tick while a task is still to be handed over, or is waiting under the built-in policy.
+- An install and a fallback take at most two steps for each core, however many tasks there are. `wake`, `block`, `exit`, `tick` and `hand_over` each take at most 40 for each core and 40 for each place in a batch.
+
+**Where the proofs stop.**
+- A step is roughly one pass of a loop. The count leaves out the policy's own work, and isn't a limit on time, so it doesn't cover the pause when a list is moved to grow.
+- `spawn` has no limit on its steps, and is only timed by the benchmarks.
+- They don't show that a call never panics.
+- They take `status` as the meaning of who has a task. They see what a policy is told and what it answers through four one-line functions in policy.stet, which are only tested.
+- They show that the line is in order of waiting time. Which of two equal waiters comes first is only tested.
 
 ## What's only tested
-- That the line has every waiting task, with the longest waiter at the front. The watch and the handover both rely on it.
-- That a handover gives each task to the new policy once and in batches, keeps its waiting time, and leaves no core idle.
-- That each tick goes through the steps above, each task's priority and CPU time, the counts and the rest of the report, and the two supplied policies.
+- Each task's priority and CPU time, each core's `queued`, and the rest of what a policy is shown.
+- That a tick queues a task where the policy placed it, and that the report and the policy hear of each refusal, with the right reason. The ticket in a `Starvation`.
+- When the built-in policy ends a time slice, and that an exited task's id never refers to a task again.
+- The two supplied policies and their queues.
 
-The kernel is compared with a plain version on random calls, under a policy that often answers wrongly, and each supplied policy is compared with a plain version too. test/full_size.sh swaps and falls back with 100,000 tasks waiting, and test/busy_server.sh checks the busy server's results against those from before it was tuned. At run time, the kernel also checks that each task it starts is waiting, and that the core is idle.
+The kernel is compared with a plain version on random calls, under a policy that often answers wrongly, and each supplied policy is compared with a plain version too. test/full_size.sh swaps and falls back with 100,000 tasks waiting, and test/busy_server.sh checks the busy server's results against those from before it was tuned.
+
+At run time, the kernel also checks that each task it starts is waiting, and that the core is idle. It panics if an index is out of range or a count overflows.
