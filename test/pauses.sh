@@ -1,0 +1,47 @@
+#!/bin/sh
+# Checks that no call does more work with 60,000 tasks waiting than with 1,024. Stet counts the
+# work, so a busy machine doesn't change the result.
+set -e
+mkdir -p tmp
+
+# Takes a name, what to do first, the call, which has to give true, and perhaps a number of cores.
+check() {
+  stet eval tests/pauses.tests --cost > tmp/pauses.txt <<END
+import scheduling/policies { RoundRobin, StrictPriority }
+var (kernel, policy, task) = crowded(each(1024, 60000), ${4:-4}); $2; true
+  $3
+END
+
+  # The four costs are those of the two kernels before the call, and then after it.
+  awk -v name="$1" '
+    / true \(all 2 cases\)$/ { passed++ }
+    $1 == "cost" { work[++count] = $4 }
+    END {
+      few = work[3] - work[1]
+      many = work[4] - work[2]
+      print name ": " few " units of work with few tasks, and " many " with many"
+      exit !(passed == 2 && count == 4 && 0 < many && many <= few)
+    }' tmp/pauses.txt || { cat tmp/pauses.txt; exit 1; }
+}
+
+swap='policy = kernel.install(Minimal {})'
+restore='_ = kernel.install_built_in()'
+block='kernel.block(task, edit policy)'
+tick='kernel.tick(1ms, edit policy) is none'
+fall_back='kernel.tick(2s, edit policy)?.replaced == policy.id'
+
+check 'install round robin' "$tick" 'kernel.install(RoundRobin(1ms)).id == 2'
+check 'install strict priority' "$tick" 'kernel.install(StrictPriority(1ms)).id == 2'
+check 'install the built-in policy' "$tick" 'kernel.install_built_in().id == 2'
+check 'fall back' "$tick" "$fall_back"
+check 'fall back during a handover' "$swap" "$fall_back"
+check 'hand over' "$swap" 'kernel.hand_over(edit policy); kernel.cores[0].queued == 64'
+check 'tick' "$tick" "$tick"
+check 'tick during a handover' "$swap" "$tick"
+check 'tick under the built-in policy' "$restore" "$tick"
+check 'spawn' "$tick" 'kernel.spawn(edit policy).number > task.number'
+check 'block' "$swap" "$block; kernel.status(task) == :blocked"
+check 'exit' "$swap" 'kernel.exit(task, edit policy); kernel.status(task) == :exited'
+check 'wake' "$block" 'kernel.wake(task, edit policy); kernel.task(task)?.core == 0'
+check 'wake on a wide core' "$block; policy.policy.placement = 65536" \
+  'kernel.wake(task, edit policy); kernel.task(task)?.core == 65536' 65537

@@ -1,0 +1,31 @@
+// The kernels whose calls test/pauses.sh counts the work of.
+import scheduling { Choice, Core, Installed, Kernel, Options, Policy, Task, TaskId, Ticket }
+
+// A policy that only keeps its latest ticket, so that its own work is always the same.
+pub data Minimal { placement: Int = 0, last: Ticket? = none }
+
+pub Minimal is Policy {
+  fn start(edit self, _core_count: Size) {}
+  fn place(edit self, _task: Task, _cores: [Core]) -> Int { @placement }
+  fn enqueue(edit self, ticket: Ticket, _task: Task) { @last = ticket }
+  fn withdraw(edit self, _ticket: Ticket, _task: Task) {}
+  fn should_preempt(edit self, _task: Task, _ran: Duration) -> Bool { true }
+
+  fn pick(edit self, _core: Size, _cores: [Core]) -> Choice {
+    if @last.take() is some(ticket) { :steal(ticket) } else { :idle }
+  }
+}
+
+// Returns a kernel whose tasks are all waiting with the policy, and the last of those tasks.
+pub fn crowded(task_count: Size, core_count: Size = 4) -> (Kernel, Installed<Minimal>, TaskId) {
+  var kernel = Kernel(Options { core_count, wait_limit: 1s, batch_size: 64 })
+  var policy = kernel.install(Minimal {})
+  for _ in 1..task_count { _ = kernel.spawn(edit policy) }
+  last = kernel.spawn(edit policy)
+  (kernel, policy, last)
+}
+
+test "a crowded kernel has all of its tasks waiting with the policy" {
+  (kernel, _, last) = crowded(100)
+  expect kernel.cores[0].queued == 100 and kernel.status(last) is :with_policy(_)
+}
