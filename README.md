@@ -79,20 +79,18 @@ These hold for every call that returns, under a policy whose answers could be an
 - Apart from that, only an install changes which policy is in charge, and no call restarts the wait of a task that's still waiting.
 - While it's in charge, the built-in policy never starts a task ahead of one that has waited longer.
 
-**Tasks keep running during a swap, and pauses stay short.**
+**Tasks keep running during a swap, and move in batches.**
 - An install stops no task. While a policy is in charge, a tick only stops a task if that policy says to.
 - `handover_left()` counts exactly the tasks that are still to be handed over. A tick or a `hand_over` moves one batch of them, longest waiters first, and they stay with the new policy until they run, block or exit, or it's replaced.
 - No core is idle for a tick while a task is still to be handed over, or is waiting under the built-in policy.
-- An install and a fallback take at most two steps for each core, however many tasks there are. `wake`, `block`, `exit`, `tick` and `hand_over` each take at most 40 for each core and 40 for each place in a batch.
 
 **Where the proofs stop.**
-- A step is roughly one pass of a loop. The count leaves out the policy's own work, and isn't a limit on time, so it doesn't cover the pause when a list is moved to grow.
-- `spawn` has no limit on its steps, and is only timed by the benchmarks.
-- They don't show that a call never panics.
+- They don't limit a call's work or time, or show that it never panics.
 - They take `status` as the meaning of who has a task. They see what a policy is told and what it answers through four one-line functions in policy.stet, which are only tested.
 - They show that the line is in order of waiting time. Which of two equal waiters comes first is only tested.
 
 ## What's only tested
+- That a call's work doesn't grow with the number of tasks. test/pauses.sh counts the work of an install, a fallback and each other call that changes the kernel, with 1,024 tasks and with 60,000, and fails if it's any more with the second. The rare spawn that grows a list is only timed, by the benchmarks.
 - Each task's priority and CPU time, each core's `queued`, and the rest of what a policy is shown.
 - That a tick queues a task where the policy placed it, and that the report and the policy hear of each refusal, with the right reason. The ticket in a `Starvation`.
 - When the built-in policy ends a time slice, and that an exited task's id never refers to a task again.

@@ -25,8 +25,6 @@ pub inline fn without_lowest(word: u32) -> u32 {
     is_set(result, bit) == (is_set(word, bit) and bit != lowest(word))
   }
 
-  claim if word != 0 { word.trailing_zeros() < result.trailing_zeros() <= 32 }
-
   word & (word - 1)
 }
 

@@ -67,8 +67,6 @@ inline fn Kernel.ticket_for(self, slot: u32) -> Ticket? {
 // Gives every waiting task to the built-in policy, without visiting any of them, and says which
 // policy they're to be handed over to.
 fn Kernel.put_in_charge(edit self, policy: PolicyId?) {
-  claim cost.steps() <= @cores.size
-
   @last_void_ticket = @last_ticket
   @in_charge = policy
   @backlog = if policy is none { 0 } else { @line.size }

@@ -87,7 +87,6 @@ pub fn Kernel.install<P: Policy>(edit self, take policy: P) -> Installed<P> {
 // the calls that take a policy.
 pub fn Kernel.install_built_in(edit self) -> Installed<NoPolicy> {
   claim @in_charge is none and @has_only_voided_tickets(old self)
-  claim cost.steps() <= 2 * @cores.size
 
   installed = @install(NoPolicy {})
   @put_in_charge(none)

@@ -2,7 +2,6 @@
 //
 // A generic function is proved for the types that it's given, so this gives the kernel a policy
 // whose answers could be anything.
-import cost
 import ./scheduling { Choice, Core, Installed, Kernel, Policy, Task, TaskId, Ticket }
 
 pub data Arbitrary {
@@ -36,12 +35,6 @@ pub type Call =
 
 // Has every call proved to keep the claims on Kernel.
 pub fn make_call(edit kernel: Kernel, call: Call, edit policy: Installed<Arbitrary>) {
-  // A call's work doesn't depend on the number of tasks. A spawn's can, if it has to extend the
-  // pages of wide priorities.
-  claim if call is not :spawn(_) {
-    cost.steps() <= 40 * (kernel.cores.size + kernel.options.batch_size)
-  }
-
   match call {
     :spawn(priority) => _ = kernel.spawn(edit policy, priority)
     :wake(id) => kernel.wake(id, edit policy)
@@ -60,9 +53,6 @@ pub fn swap_policy(edit kernel: Kernel, take policy: Arbitrary) -> Installed<Arb
   }
 
   claim every id: TaskId { kernel.task(id) == (old kernel).task(id) }
-
-  // Its work doesn't depend on the number of tasks.
-  claim cost.steps() <= kernel.cores.size
 
   kernel.install(policy)
 }

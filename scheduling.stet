@@ -6,7 +6,6 @@ pub module
 
 part tasks, slots, policy, checks, dispatch, handover, watch, terms
 
-import cost
 import ./growth { push_smoothly }
 import ./wait_line { Place, WaitLine, block_size }
 

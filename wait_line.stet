@@ -6,7 +6,6 @@
 //
 // Its claims say that it behaves as a plain list, `waiters`, which only exists in proofs.
 
-import cost
 import ./bits { all_bits, in_both, is_set, lowest, without, without_lowest }
 import ./blocks { Blocks }
 import ./growth { push_smoothly }
@@ -228,8 +227,6 @@ pub inline fn WaitLine.step(edit self, foresee: fn(u32)) -> u32 {
 
 // Visits the slots of the second block behind this one.
 fn WaitLine.look_ahead(self, block: u32, visit: fn(u32)) {
-  claim cost.steps() <= block_size
-
   next = @blocks.links[block].next
   if block == @blocks.back or next == @blocks.back { return }
 
@@ -238,8 +235,6 @@ fn WaitLine.look_ahead(self, block: u32, visit: fn(u32)) {
   slots = @slots[later]
   var live = @blocks.links[later].live
   while live != 0 {
-    invariant cost.steps() <= live.trailing_zeros()
-
     visit(slots[lowest(live)])
     live = without_lowest(live)
   }

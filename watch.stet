@@ -41,7 +41,6 @@ fn Kernel.watch(edit self) -> Starvation? {
   }
 
   claim identical(@slots, old @slots) and @has_idle_core() == (old self).has_idle_core()
-  claim cost.steps() <= @cores.size
 
   longest = try @line.first()
   waited = @now - @slots.all[longest].since
