@@ -80,3 +80,33 @@ test "starvation under the built-in policy is reported, and isn't a fallback" {
     and "{starvation}" == "at 11ms, task 2 had waited 11ms under the built-in policy"
   expect kernel.report.last_fallback is none
 }
+
+// Each time that a payment ends, the caller fills the core at once with a tick of no length. The
+// next payment then arrives before any time has passed, and the policy prefers it.
+test "a task that's only started in ticks of no length doesn't starve unnoticed" {
+  var kernel = Kernel(options)
+  var puppet = kernel.install(Puppet { preempts: true })
+  export_job = kernel.spawn(edit puppet)
+  for _ in 0..20 {
+    if kernel.status(export_job) is :with_policy(ticket) { puppet.policy.choices = [:run(ticket)] }
+    kernel.tick(0s, edit puppet)
+    payment = kernel.spawn(edit puppet)
+    if kernel.status(payment) is :with_policy(ticket) { puppet.policy.choices = [:run(ticket)] }
+    kernel.tick(1ms, edit puppet)
+    kernel.exit(payment, edit puppet)
+  }
+
+  expect kernel.task(export_job)?.cpu_time != 0s or kernel.report.last_fallback?.task == export_job
+}
+
+test "ticks of no length don't cost a task its turns under the built-in policy" {
+  var kernel = Kernel(Options { ..options, time_slice: 0s })
+  var plain = kernel.install_built_in()
+  tasks = List.filled_by(2, _ => kernel.spawn(edit plain))
+  for _ in 0..20 {
+    kernel.tick(0s, edit plain)
+    kernel.tick(1ms, edit plain)
+  }
+
+  for task in tasks { expect kernel.task(task)?.cpu_time == 10ms }
+}
