@@ -47,6 +47,7 @@ inline fn Kernel.carry_out_choice(edit self, core: Size, choice: Choice) -> Faul
   claim if result is not none or choice is :idle { identical(self, old self) }
   claim if result is none and choice is :run(ticket) | :steal(ticket) {
     @status(ticket.task) == :running(core)
+      and @running_since(ticket.task) == @now
       and @keeps_all_but(old self, ticket.task)
       and every id: TaskId { id == ticket.task or @task(id) == (old self).task(id) }
   }

@@ -162,7 +162,7 @@ inline fn Kernel.start_longest_waiter(edit self, core: Size) {
 // What a tick's preemptions may do to each task.
 spec fn Kernel.has_only_preempted(self, before: Kernel) -> Bool {
   every id: TaskId {
-    @keeps(before, id) or (before.status(id) is :running(_) and @has_just_queued(id))
+    @keeps(before, id) or (before.has_had_time(id) and @has_just_queued(id))
   }
 }
 
@@ -171,7 +171,7 @@ spec fn Kernel.has_only_started(self, before: Kernel) -> Bool {
   every id: TaskId {
     @keeps(before, id)
       or (before.waiting_since(id) is not none
-        and @status(id) is :running(_)
+        and @running_since(id) == @now
         and @latest_ticket(id) == before.latest_ticket(id))
   }
 }

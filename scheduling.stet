@@ -232,7 +232,7 @@ pub fn Kernel.tick<P: Policy>(
     == (not (old self).accepts(old installed.id) or not 0s <= length <= end_of_time - old @now)
   claim if succeeds { @now == old @now + length }
 
-  // No task is lost, and no wait is restarted.
+  // No task is lost, and none has its wait restarted without some time on a core.
   claim every id: TaskId { @carries_over(old self, id) }
 
   // An invalid choice is never carried out, and a core isn't left idle after a valid one.
