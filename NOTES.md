@@ -14,7 +14,7 @@
    every point of a handover.
 2. A policy's invalid choice is never carried out.
 3. When a task waits past the limit, the built-in policy takes over and the report names that task.
-   Swapping policies never restarts a task's wait.
+   Swapping policies never restarts a task's wait, and nor does a turn in which no time passes.
 4. A policy is never thrown out while every task is within the limit.
 5. Tasks keep running during a swap: it stops no running task, and no core idles while a task is
    still to be handed over.
@@ -25,6 +25,8 @@
   one tick late. A wait of exactly the limit is allowed.
 - A wait begins when a task is spawned, woken or preempted. Waking a runnable task or blocking a
   blocked one does nothing.
+- A task isn't preempted until it has run for some time, so one that's started in a tick of no
+  length keeps its core through the next tick in which time passes.
 - If several tasks are overdue, the report names the one that became runnable first.
 - `tick` returns an overdue task each time that there is one, even under the built-in policy. Only a
   tick that throws a policy out changes `report.last_fallback`.

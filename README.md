@@ -76,7 +76,7 @@ These hold for every call that returns, under a policy whose answers could be an
 
 **Starvation is always noticed, and nothing else throws a policy out.**
 - A tick returns a starving task exactly when some task has waited past the limit, and no task has waited longer than the one that it names. The built-in policy is then in charge. If a policy was thrown out, `report.last_fallback` names that task too.
-- Apart from that, only an install changes which policy is in charge, and no call restarts the wait of a task that's still waiting.
+- Apart from that, only an install changes which policy is in charge, and no call restarts the wait of a task that's still waiting. A task that has started can't be preempted until time has passed, so ticks of no length can't hide its wait.
 - While it's in charge, the built-in policy never starts a task ahead of one that has waited longer.
 
 **Tasks keep running during a swap, and move in batches.**

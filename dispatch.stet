@@ -35,12 +35,19 @@ simd fn Kernel.preempt<P: Policy>(edit self, edit installed: Installed<P>) {
   for core in 0..@cores.size {
     invariant @has_only_preempted(old self) and @has_only_stopped_when_told(old self)
 
-    id = @cores[core].running else continue
+    id = @preemptible_task(core) else continue
     task = @running_task(id.slot)
     if ask_to_preempt(edit installed, task, @now - task.since) {
       @requeue(id, core, edit installed)
     }
   }
+}
+
+// A task that was started in a tick of no length keeps its core until time has passed. Otherwise it
+// could begin a new wait without having run, and the watch would never see it starve.
+inline fn Kernel.preemptible_task(self, core: Size) -> TaskId? {
+  id = try @cores[core].running
+  if @slots.all[id.slot].since < @now { id } else { none }
 }
 
 inline fn Kernel.requeue<P: Policy>(
@@ -127,7 +134,7 @@ simd fn Kernel.end_time_slices(edit self) {
   claim @has_only_preempted(old self)
 
   for core in 0..@cores.size {
-    id = @cores[core].running else continue
+    id = @preemptible_task(core) else continue
     if @now.micros() - @slots.all[id.slot].since.micros() >= @options.time_slice.micros() {
       @stop(id.slot, core)
       @begin_wait(id.slot)

@@ -26,7 +26,8 @@ pub trait Policy {
   // Says what an idle core should run.
   pick(edit self, core: Size, cores: [Core]) -> Choice
 
-  // Says whether a task that has been on its core for the time `ran` should be queued again.
+  // Says whether a task that has been on its core for the time `ran` should be queued again. It
+  // isn't asked until some time has passed.
   should_preempt(edit self, task: Task, ran: Duration) -> Bool
 
   // Tells the policy that its last answer was invalid, and wasn't carried out.

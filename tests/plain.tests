@@ -106,6 +106,7 @@ pub fn PlainKernel.tick(
   @hand_over()
   for core in 0..@options.core_count {
     id = @running_on(core) else continue
+    if @task(id).since == @now { continue }
     if (if @in_charge is none { @now >= @task(id).since + @options.time_slice } else { preempts }) {
       @block(id)
       @wake(id)
