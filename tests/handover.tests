@@ -59,3 +59,15 @@ test "a swap in the middle of a handover starts again from the longest waiter" {
   while kernel.handover_left() > 0 { kernel.hand_over(edit third) }
   expect given(third) == [2, 3, 4, 5, 6, 7, 8] and kernel.cores[0].queued == 7
 }
+
+test "going back to the built-in policy by installing it again keeps the cores busy" {
+  var kernel = Kernel(Options { core_count: 2, wait_limit: 1s })
+  var previous = kernel.install_built_in()
+  for _ in 0..2 { _ = kernel.spawn(edit previous) }
+  var trial = kernel.install(Puppet {})
+  kernel.tick(1ms, edit trial)
+
+  previous = kernel.install(previous.policy)
+  kernel.tick(1ms, edit previous)
+  expect on_cores(kernel) == [1, 2] and kernel.in_charge is none
+}
