@@ -27,20 +27,40 @@ test "strict priority starves a task, which runs once the built-in policy has ta
   expect kernel.status(starved) == :running(0)
 }
 
-test "neither policy makes an invalid choice, or idles a core while a task waits" (seed: Int) {
+type Supplied = built_in | round_robin | strict
+
+test "no supplied policy makes an invalid choice, or idles a core while a task waits" (seed: Int) {
   var rng = random.new(seed), tasks = List<TaskId>()
   var kernel = Kernel(Options { core_count: 3, wait_limit: 1h, batch_size: 2 })
+  var built_in = kernel.install_built_in()
+  churn(edit kernel, edit built_in, edit tasks, edit rng)
   var round_robin = kernel.install(RoundRobin(2ms))
   churn(edit kernel, edit round_robin, edit tasks, edit rng)
   var strict = kernel.install(StrictPriority(2ms))
   churn(edit kernel, edit strict, edit tasks, edit rng)
 
-  // These still hold the tickets from their first terms.
-  round_robin = kernel.install(round_robin.policy)
-  churn(edit kernel, edit round_robin, edit tasks, edit rng)
-  strict = kernel.install(strict.policy)
-  churn(edit kernel, edit strict, edit tasks, edit rng)
+  // Each is installed again as it is, with any tickets from its last term.
+  var terms = Supplied.all[..] + Supplied.all
+  rng.shuffle(edit terms)
+  for term in terms {
+    match term {
+      :built_in => serve_again(edit kernel, edit built_in, edit tasks, edit rng)
+      :round_robin => serve_again(edit kernel, edit round_robin, edit tasks, edit rng)
+      :strict => serve_again(edit kernel, edit strict, edit tasks, edit rng)
+    }
+  }
+
   expect kernel.report.refusal_count == 0
+}
+
+fn serve_again<P: Policy + Copy>(
+  edit kernel: Kernel,
+  edit policy: Installed<P>,
+  edit tasks: List<TaskId>,
+  edit rng: random.Rng,
+) {
+  policy = kernel.install(policy.policy)
+  churn(edit kernel, edit policy, edit tasks, edit rng)
 }
 
 fn churn<P: Policy>(
