@@ -29,7 +29,7 @@ demo/main.stet is a longer example, with a policy of its own. To run it: `stet b
 | Call | What it does |
 |-|-|
 | `install(policy)` | Puts a policy in charge and starts a handover. Supply its result to later calls on the same kernel. |
-| `install_built_in()` | The same for the built-in policy, which runs the longest waiter for `time_slice`. |
+| `install_built_in()` | The same for the built-in policy, which runs the longest waiter for `time_slice`. Installing its result's `policy` again does this too. |
 | `spawn`, `wake`, `block`, `exit` | Say what a task does. The kernel doesn't know what work a task has, so call these between ticks. |
 | `tick(length, …)` | Hands over a batch, preempts tasks, fills idle cores, lets `length` pass, and returns the task that's starving, if any. |
 | `hand_over(…)` | Hands over one more batch, to finish sooner. `handover_left()` counts what remains. |

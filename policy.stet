@@ -11,6 +11,9 @@ pub type Choice = run(Ticket) | steal(Ticket) | idle
 
 // A policy only gives advice. It can't change the kernel, which checks each answer before acting.
 pub trait Policy {
+  // Only NoPolicy sets this. Installing such a policy puts the built-in one in charge.
+  const is_built_in: Bool = false
+
   // Begins a term in charge. The policy holds no tickets at this point.
   start(edit self, core_count: Size)
 
@@ -74,11 +77,16 @@ inline fn take_ticket_back<P: Policy>(edit installed: Installed<P>, ticket: Tick
 // ticket goes stale, so the outgoing policy isn't needed again and can be dropped. The ticks that
 // follow hand the waiting tasks over.
 pub fn Kernel.install<P: Policy>(edit self, take policy: P) -> Installed<P> {
-  claim @in_charge == result.id and @handover_left() == @waiting_count()
+  claim if P.is_built_in {
+    @in_charge is none
+  } else {
+    @in_charge == result.id and @handover_left() == @waiting_count()
+  }
+
   claim @has_only_voided_tickets(old self)
 
   @last_policy += 1
-  @put_in_charge(@last_policy)
+  @put_in_charge(if P.is_built_in { none } else { @last_policy })
   var installed = Installed { id: @last_policy, policy }
   installed.policy.start(@cores.size)
   installed
@@ -89,15 +97,15 @@ pub fn Kernel.install<P: Policy>(edit self, take policy: P) -> Installed<P> {
 pub fn Kernel.install_built_in(edit self) -> Installed<NoPolicy> {
   claim @in_charge is none and @has_only_voided_tickets(old self)
 
-  installed = @install(NoPolicy {})
-  @put_in_charge(none)
-  installed
+  @install(NoPolicy {})
 }
 
 // Stands in for the built-in policy, which is part of the kernel. It's never asked anything.
 pub type NoPolicy {}
 
 pub NoPolicy is Policy {
+  is_built_in = true
+
   fn start(edit self, _core_count: Size) {}
   fn place(edit self, task: Task, _cores: [Core]) -> Int { task.core }
   fn enqueue(edit self, _ticket: Ticket, _task: Task) {}
