@@ -12,6 +12,17 @@ test "round robin shares the cores evenly, and isn't thrown out during a handove
   expect tasks.all(id => kernel.task(id) is some(task) and 19ms <= task.cpu_time <= 21ms)
 }
 
+test "round robin evens out two queues after most of one's tasks have exited" {
+  var kernel = Kernel(Options { core_count: 2, wait_limit: 1s })
+  var round_robin = kernel.install(RoundRobin(1ms))
+  tasks = List.filled_by(each(200, 201), _ => kernel.spawn(edit round_robin))
+  on_second = tasks.filter(id => kernel.task(id)?.core == 1)
+  for id in on_second[1..] { kernel.exit(id, edit round_robin) }
+
+  for _ in 0..500 { kernel.tick(1ms, edit round_robin) }
+  expect (kernel.cores[0].queued - kernel.cores[1].queued).abs() <= 2
+}
+
 test "strict priority starves a task, which runs once the built-in policy has taken over" {
   var kernel = Kernel(Options { core_count: 1, wait_limit: 5ms, time_slice: 1ms })
   var strict = kernel.install(StrictPriority(1ms))
