@@ -23,6 +23,37 @@ test "round robin evens out two queues after most of one's tasks have exited" {
   expect (kernel.cores[0].queued - kernel.cores[1].queued).abs() <= 2
 }
 
+test "however tasks come and go, round robin settles into fair waits" (seed: Int) {
+  var rng = random.new(seed)
+  core_count = 1 + rng.below(8)
+  ticks_per_slice = 1 + rng.below(2)
+  slice = ticks_per_slice * 1ms
+  var kernel = Kernel(Options { core_count, wait_limit: 1h })
+  var round_robin = kernel.install(RoundRobin(slice))
+  var tasks = List.filled_by(rng.below(120), _ => kernel.spawn(edit round_robin))
+  for _ in 0..rng.below(4) { kernel.tick(1ms, edit round_robin) }
+
+  // Each core keeps a different share of its tasks.
+  shares = List.filled_by(core_count, _ => rng.float().powi(3))
+  for id in copy tasks {
+    if kernel.task(id) is some(task) and not rng.chance(shares[task.core]) {
+      kernel.exit(id, edit round_robin)
+    }
+  }
+
+  tasks.retain(id => kernel.status(id) != :exited)
+  for _ in 0..(3 * tasks.size + core_count) * ticks_per_slice { kernel.tick(1ms, edit round_robin) }
+
+  // With a single queue, every task would have a turn in this many slices.
+  round = tasks.size.ceil_div(core_count)
+  for _ in 0..(round + core_count) * ticks_per_slice {
+    kernel.tick(1ms, edit round_robin)
+    for task in tasks.filter_map(id => kernel.task(id)) {
+      expect kernel.now - task.since <= (round + 1) * slice
+    }
+  }
+}
+
 test "strict priority starves a task, which runs once the built-in policy has taken over" {
   var kernel = Kernel(Options { core_count: 1, wait_limit: 5ms, time_slice: 1ms })
   var strict = kernel.install(StrictPriority(1ms))
