@@ -96,6 +96,6 @@ These hold for every call that returns, under a policy whose answers could be an
 - When the built-in policy ends a time slice, and that an exited task's id never refers to a task again.
 - The two supplied policies and their queues.
 
-The kernel is compared with a plain version on random calls, under a policy that often answers wrongly, and each supplied policy is compared with a plain version too. test/full_size.sh swaps and falls back with 100,000 tasks waiting, and test/busy_server.sh checks the busy server's results against those from before it was tuned.
+The kernel is compared with a plain version on random calls, under a policy that often answers wrongly, and each supplied policy is compared with a plain version too. test/full_size.sh swaps and falls back with 100,000 tasks waiting, and test/busy_server.sh checks the busy server's results against those of the untuned code.
 
 At run time, the kernel also checks that each task it starts is waiting, and that the core is idle. It panics if an index is out of range or a count overflows.

@@ -9,20 +9,27 @@ import ./ticket_queue { TicketQueue }
 
 // Gives each core a queue, whose tasks take turns. A core with an empty queue steals from the
 // longest one.
-pub type RoundRobin { time_slice: Duration, queues: List<TicketQueue> = [], next_core: Size = 0 }
+pub type RoundRobin {
+  time_slice: Duration,
+  queues: List<TicketQueue> = [],
+
+  // For each core, the one that it was last compared with.
+  partners: List<Size> = [],
+}
 
 pub fn RoundRobin.new(time_slice: Duration) -> RoundRobin { RoundRobin { time_slice } }
 
 pub RoundRobin is Policy {
   fn start(edit self, core_count: Size) {
     @queues = List.filled_by(core_count, _ => TicketQueue())
-    @next_core = 0
+    @partners = List.filled_by(core_count, core => core)
   }
 
-  // Comparing the task's own core with just one other balances the queues without a search.
+  // Comparing the task's own core with just one other balances the queues without a search. Each
+  // core goes through the others by itself, or busy ones would keep meeting the same partners.
   fn place(edit self, task: Task, cores: [Core]) -> Int {
-    other = if @next_core + 1 < cores.size { @next_core + 1 } else { (@next_core + 1) % cores.size }
-    @next_core = other
+    edit other = @partners[task.core]
+    other = if other + 1 < cores.size { other + 1 } else { 0 }
 
     // A branch here would often be mispredicted.
     task.core + (other - task.core) * Int(cores[other].queued < cores[task.core].queued)

@@ -8,7 +8,9 @@ import sorted { SortedMap }
 pub type PlainRoundRobin {
   time_slice: Duration,
   queues: List<SortedMap<Turn, Ticket>> = [],
-  next_core: Size = 0,
+
+  // For each core, the one that it was last compared with.
+  partners: List<Size> = [],
 }
 
 // Tasks are ordered by when they began to wait, and not by ticket alone, because a handover can
@@ -22,13 +24,15 @@ pub fn PlainRoundRobin.new(time_slice: Duration) -> PlainRoundRobin {
 pub PlainRoundRobin is Policy {
   fn start(edit self, core_count: Size) {
     @queues = List.filled_by(core_count, _ => SortedMap<Turn, Ticket>())
-    @next_core = 0
+    @partners = List.filled_by(core_count, core => core)
   }
 
-  // Comparing the task's own core with just one other balances the queues without a search.
+  // Comparing the task's own core with just one other balances the queues without a search. Each
+  // core goes through the others by itself, or busy ones would keep meeting the same partners.
   fn place(edit self, task: Task, cores: [Core]) -> Int {
-    @next_core = (@next_core + 1) % cores.size
-    if cores[@next_core].queued < cores[task.core].queued { @next_core } else { task.core }
+    other = (@partners[task.core] + 1) % cores.size
+    @partners[task.core] = other
+    if cores[other].queued < cores[task.core].queued { other } else { task.core }
   }
 
   fn enqueue(edit self, ticket: Ticket, task: Task) {
