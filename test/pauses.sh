@@ -1,27 +1,34 @@
 #!/bin/sh
-# Checks that no call does more work with 60,000 tasks waiting than with 1,024. Stet counts the
-# work, so a busy machine doesn't change the result.
+# Checks that no call does more work with 60,000 tasks waiting than with 1,024, and that a tick's
+# work keeps in step with the number of cores. Stet counts the work, so a busy machine doesn't
+# change the result.
 set -e
 mkdir -p tmp
 
-# Takes a name, what to do first, the call, which has to give true, and perhaps a number of cores.
-check() {
+# Takes a name, code that makes a small kernel and a large one, the call, which has to give true,
+# and how many times as much work the large one may take.
+compare() {
   stet eval tests/pauses.tests --cost > tmp/pauses.txt <<END
 import scheduling/policies { RoundRobin, StrictPriority }
-var (kernel, policy, task) = crowded(each(1024, 60000), ${4:-4}); $2; true
+$2; true
   $3
 END
 
   # The four costs are those of the two kernels before the call, and then after it.
-  awk -v name="$1" '
+  awk -v name="$1" -v factor="$4" '
     / true \(all 2 cases\)$/ { passed++ }
     $1 == "cost" { work[++count] = $4 }
     END {
-      few = work[3] - work[1]
-      many = work[4] - work[2]
-      print name ": " few " units of work with few tasks, and " many " with many"
-      exit !(passed == 2 && count == 4 && 0 < many && many <= few)
+      small = work[3] - work[1]
+      large = work[4] - work[2]
+      print name ": " small " units of work in a small kernel, and " large " in a large one"
+      exit !(passed == 2 && count == 4 && 0 < large && large <= factor * small)
     }' tmp/pauses.txt || { cat tmp/pauses.txt; exit 1; }
+}
+
+# Takes a name, what to do first, the call, and perhaps a number of cores.
+check() {
+  compare "$1" "var (kernel, policy, task) = crowded(each(1024, 60000), ${4:-4}); $2" "$3" 1
 }
 
 swap='policy = kernel.install(Minimal {})'
@@ -45,3 +52,8 @@ check 'exit' "$swap" 'kernel.exit(task, edit policy); kernel.status(task) == :ex
 check 'wake' "$block" 'kernel.wake(task, edit policy); kernel.task(task)?.core == 0'
 check 'wake on a wide core' "$block; policy.policy.placement = 65536" \
   'kernel.wake(task, edit policy); kernel.task(task)?.core == 65536' 65537
+
+# Four times the cores may take five times the work, which leaves room for a heap or a sorted map.
+compare 'tick on idle cores' \
+  "var kernel = Kernel(Options { core_count: each(256, 1024), wait_limit: 1s }); \
+  var policy = kernel.install(RoundRobin(1ms))" "$tick" 5
