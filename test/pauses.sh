@@ -54,6 +54,9 @@ check 'wake on a wide core' "$block; policy.policy.placement = 65536" \
   'kernel.wake(task, edit policy); kernel.task(task)?.core == 65536' 65537
 
 # Four times the cores may take five times the work, which leaves room for a heap or a sorted map.
-compare 'tick on idle cores' \
-  "var kernel = Kernel(Options { core_count: each(256, 1024), wait_limit: 1s }); \
-  var policy = kernel.install(RoundRobin(1ms))" "$tick" 5
+for policy in 'built_in()' 'RoundRobin(1ms)' 'StrictPriority(1ms)'; do
+  for load in idle light lopsided busy; do
+    compare "tick on $load cores under $policy" \
+      "var (kernel, policy) = loaded($policy, each(256, 1024), :$load)" "$tick" 5
+  done
+done

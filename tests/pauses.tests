@@ -1,5 +1,8 @@
 // The kernels whose calls test/pauses.sh counts the work of.
-import scheduling { Choice, Core, Installed, Kernel, Options, Policy, Task, TaskId, Ticket }
+import scheduling {
+  Choice, Core, Installed, Kernel, NoPolicy, Options, Policy, Task, TaskId, Ticket,
+}
+import scheduling/policies { RoundRobin }
 
 // A policy that only keeps its latest ticket, so that its own work is always the same.
 pub data Minimal { placement: Int = 0, last: Ticket? = none }
@@ -23,6 +26,41 @@ pub fn crowded(task_count: Size, core_count: Size = 4) -> (Kernel, Installed<Min
   for _ in 1..task_count { _ = kernel.spawn(edit policy) }
   last = kernel.spawn(edit policy)
   (kernel, policy, last)
+}
+
+pub type Load = idle | light | lopsided | busy
+
+// Returns a kernel whose next tick has to find work for every core.
+pub fn loaded<P: Policy>(take policy: P, core_count: Size, load: Load) -> (Kernel, Installed<P>) {
+  var kernel = Kernel(Options { core_count, wait_limit: 1s, time_slice: 1ms })
+  var installed = kernel.install(policy)
+  task_count = match load {
+    :idle => 0
+    :light => core_count / 2
+    :lopsided | :busy => core_count * 8
+  }
+
+  tasks = List.filled_by(task_count, _ => kernel.spawn(edit installed))
+  if load == :busy { kernel.tick(1ms, edit installed) }
+  if load == :lopsided {
+    for id in tasks {
+      if kernel.task(id) is some(task) and task.core < core_count / 2 {
+        kernel.exit(id, edit installed)
+      }
+    }
+  }
+
+  (kernel, installed)
+}
+
+pub fn built_in() -> NoPolicy {
+  var kernel = Kernel(Options { core_count: 1, wait_limit: 1s })
+  kernel.install_built_in().policy
+}
+
+test "a lopsided kernel has nothing queued on half of its cores" {
+  (kernel, _) = loaded(RoundRobin(1ms), 4, :lopsided)
+  expect kernel.cores.map(core => core.queued) == [0, 0, 8, 8]
 }
 
 test "a crowded kernel has all of its tasks waiting with the policy" {
