@@ -15,7 +15,15 @@ pub type RoundRobin {
 
   // For each core, the one that it was last compared with.
   partners: List<Size> = [],
+
+  // The queues' lengths at some time since the last enqueue, so none is longer than it says here.
+  // It's empty until a core wants to steal, and then spares each other idle core a search.
+  lengths: Heap<Length> = Heap(),
 }
+
+type Length { core: Size, queued: Size }
+
+fn is_longer(a: Length, b: Length) -> Bool { (a.queued, b.core) > (b.queued, a.core) }
 
 pub fn RoundRobin.new(time_slice: Duration) -> RoundRobin { RoundRobin { time_slice } }
 
@@ -23,6 +31,7 @@ pub RoundRobin is Policy {
   fn start(edit self, core_count: Size) {
     @queues = List.filled_by(core_count, _ => TicketQueue())
     @partners = List.filled_by(core_count, core => core)
+    @lengths.clear()
   }
 
   // Comparing the task's own core with just one other balances the queues without a search. Each
@@ -37,6 +46,7 @@ pub RoundRobin is Policy {
 
   inline fn enqueue(edit self, ticket: Ticket, task: Task) {
     @queues[task.core].add(ticket, task.since)
+    @lengths.clear()
   }
 
   inline fn withdraw(edit self, ticket: Ticket, task: Task) {
@@ -45,14 +55,28 @@ pub RoundRobin is Policy {
 
   inline fn pick(edit self, core: Size, cores: [Core]) -> Choice {
     if @queues[core].pop() is some(ticket) { return :run(ticket) }
-    busiest = cores.find_max_by(other => other.queued) else panic("a kernel has a core")
-    if @queues[busiest].pop() is some(ticket) { :steal(ticket) } else { :idle }
+    if @queues[@busiest(cores)].pop() is some(ticket) { :steal(ticket) } else { :idle }
   }
 
   fn should_preempt(edit self, _task: Task, ran: Duration) -> Bool { ran >= @time_slice }
 
   // A core picks again a tick later at the soonest, which is time enough to fetch a task.
   fn slot_to_prefetch(self, core: Size) -> u32? { @queues[core].next_slot() }
+}
+
+// Returns the first of the cores with the longest queue.
+fn RoundRobin.busiest(edit self, cores: [Core]) -> Size {
+  if @lengths.is_empty() {
+    for core, state in cores {
+      @lengths.push(Length { core, queued: state.queued }, is_longer)
+    }
+  }
+
+  loop {
+    Length { core, queued } = @lengths.peek() else panic("a kernel has a core")
+    if queued == cores[core].queued { return core }
+    @lengths.replace_first(Length { core, queued: cores[core].queued }, is_longer)
+  }
 }
 
 // Gives each free core the task with the lowest priority number, wherever it's queued. Equals take

@@ -56,13 +56,22 @@ test "round robin answers as its plain form does" (seed: Int) {
   serve(Twins { fast: RoundRobin(2ms), plain: PlainRoundRobin(2ms) }, :few, seed)
 }
 
+test "round robin answers as its plain form does when many cores steal at once" (seed: Int) {
+  serve(Twins { fast: RoundRobin(2ms), plain: PlainRoundRobin(2ms) }, :few, seed, max_cores: 100)
+}
+
 test "strict priority answers as its plain form does" (seed: Int, priorities: Priorities) {
   serve(Twins { fast: StrictPriority(2ms), plain: PlainStrictPriority(2ms) }, priorities, seed)
 }
 
-fn serve<P: Policy + Copy>(take policy: P, priorities: Priorities, seed: Int) {
+fn serve<P: Policy + Copy>(take policy: P, priorities: Priorities, seed: Int, max_cores: Int = 4) {
   var rng = random.new(seed), tasks = List<TaskId>()
-  options = Options { core_count: 1 + rng.below(4), wait_limit: 1h, batch_size: 1 + rng.below(40) }
+  options = Options {
+    core_count: 1 + rng.below(max_cores),
+    wait_limit: 1h,
+    batch_size: 1 + rng.below(40),
+  }
+
   var kernel = Kernel(options)
   var installed = kernel.install(policy)
   for _ in 0..rng.below(300) {
