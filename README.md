@@ -67,7 +67,7 @@ These hold for every call that returns, under a policy whose answers could be an
 **No task is lost or run twice.**
 - Every runnable task is on one core, or with the policy in charge, or with the built-in policy. A task counts as running on a core exactly when that core is running it.
 - `spawn`, `wake`, `block` and `exit` do as they say, and leave every other task's owner, ticket, queue and wait alone. A tick, a swap and a handover don't change which tasks are runnable.
-- The policy in charge is given the ticket of each task that it has, once, and is told if that task blocks or exits.
+- The policy in charge is given the ticket of each task that it has, once, and is told if that task blocks or exits. Each install gets a new id, so a replaced policy can't be supplied in its place.
 - A call only fails for the reasons that `Error` lists, and then changes nothing in the kernel.
 
 **An invalid choice is never carried out.**

@@ -85,6 +85,9 @@ pub fn Kernel.install<P: Policy>(edit self, take policy: P) -> Installed<P> {
 
   claim @has_only_voided_tickets(old self)
 
+  // No earlier policy has this id, so none can be supplied in this one's place.
+  claim old @last_policy < result.id <= @last_policy
+
   @last_policy += 1
   @put_in_charge(if P.is_built_in { none } else { @last_policy })
   var installed = Installed { id: @last_policy, policy }
@@ -96,6 +99,7 @@ pub fn Kernel.install<P: Policy>(edit self, take policy: P) -> Installed<P> {
 // the calls that take a policy.
 pub fn Kernel.install_built_in(edit self) -> Installed<NoPolicy> {
   claim @in_charge is none and @has_only_voided_tickets(old self)
+  claim old @last_policy < result.id <= @last_policy
 
   @install(NoPolicy {})
 }

@@ -145,6 +145,7 @@ pub type Kernel {
     @now == old @now and @report.last_fallback == old @report.last_fallback
   }
   claim every pub method except [tick, install, install_built_in] { @in_charge == old @in_charge }
+  claim every pub method { @last_policy >= old @last_policy }
   claim every pub method { @options == old @options }
   // The policy in charge is given each ticket that's issued, once.
   claim every pub method except [install, install_built_in] { @has_told_policy(old self) }
