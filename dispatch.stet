@@ -7,6 +7,7 @@ fn Kernel.schedule<P: Policy>(edit self, edit installed: Installed<P>) {
   claim every id: TaskId { @carries_over(old self, id) }
   claim @has_told_policy(old self) and give_ticket.calls.size == @last_ticket - old @last_ticket
   claim @runs_only_valid_choices(old self)
+  claim @has_started_backlog_in_order(old self)
   claim every core in 0..@cores.size { @has_asked_for(core) }
   claim @has_only_stopped_when_told(old self)
   claim @has_advanced_handover(old self)
@@ -67,6 +68,7 @@ inline fn Kernel.requeue<P: Policy>(
 
 simd fn Kernel.fill_idle_cores<P: Policy>(edit self, edit installed: Installed<P>) {
   claim @has_only_run_chosen(old self)
+  claim @has_started_backlog_in_order(old self)
   claim every core in 0..@cores.size { @has_asked_for(core) }
   claim @backlog <= old @backlog and (@backlog == 0 or not @has_idle_core())
   claim @has_only_started(old self)
@@ -74,6 +76,7 @@ simd fn Kernel.fill_idle_cores<P: Policy>(edit self, edit installed: Installed<P
   for core in 0..@cores.size {
     invariant @has_only_started(old self)
     invariant @has_only_run_chosen(old self)
+    invariant @has_started_backlog_in_order(old self)
     invariant every filled in 0..core { @has_asked_for(filled) }
     invariant @backlog <= old @backlog
     invariant @backlog == 0 or every filled in 0..core { @cores[filled].running is not none }
@@ -86,6 +89,7 @@ simd fn Kernel.fill_idle_cores<P: Policy>(edit self, edit installed: Installed<P
 inline fn Kernel.fill<P: Policy>(edit self, core: Size, edit installed: Installed<P>) {
   claim @has_only_started(old self)
   claim @has_only_run_chosen(old self)
+  claim @has_started_backlog_in_order(old self)
   claim @has_asked_for(core)
   claim @backlog <= old @backlog and (@backlog == 0 or @cores[core].running is not none)
   claim every other in 0..@cores.size {
@@ -111,6 +115,7 @@ fn Kernel.fill_from_backlog(edit self, core: Size) {
     and (old self).status(id) == :with_built_in
     and @keeps_all_but(old self, id)
   claim @has_only_started(old self)
+  claim @has_started_backlog_in_order(old self)
 
   @backlog -= 1
   slot = @line.step(later => @slots.all.prefetch(later))

@@ -245,8 +245,10 @@ pub fn Kernel.tick<P: Policy>(
   // A policy's tasks keep running until it says otherwise, even during a handover.
   claim if old @in_charge is not none { @has_only_stopped_when_told(old self) }
 
-  // The built-in policy runs the longest waiters first.
+  // The built-in policy runs its longest waiters first, so a ticket from before a swap can't bring
+  // a task forward.
   claim if old @in_charge is none { @has_started_in_order(old self) }
+  claim if old @in_charge is not none { @has_started_backlog_in_order(old self) }
 
   // It hands over the backlog's first batch, and no more.
   claim every at in 0..old @handover_left() {
