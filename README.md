@@ -39,7 +39,7 @@ demo/main.stet is a longer example, with a policy of its own. To run it: `stet b
 ## How it works
 **Tickets.** A policy implements the trait in policy.stet. It gets a numbered ticket for each task that's queued, and returns one to run that task. The kernel refuses a ticket that's used, withdrawn, made up or from before a swap, one that's for another core unless the policy says `steal`, and a placement on a core that doesn't exist.
 
-**Handover.** A swap makes every ticket stale at once, which leaves the waiting tasks with the built-in policy. Each tick then moves `batch_size` of them to the new policy, longest waiters first. Meanwhile the built-in policy runs the rest on any core that the new one leaves idle.
+**Handover.** A swap makes every ticket stale at once, which leaves the waiting tasks with the built-in policy. Each tick then moves `batch_size` of them to the new policy, longest waiters first. Meanwhile the built-in policy runs the rest on any core that the new one leaves idle. Keep `batch_size` at least as large as `core_count`, or the handover itself can starve a task.
 
 **Fallback.** When a task has waited longer than `wait_limit`, the tickets go stale in the same way, and the built-in policy keeps the tasks. Go on supplying the same policy, which is ignored, until you install another.
 
@@ -59,7 +59,7 @@ bench/main.stet keeps 64 cores busy, with batches of 256. These are its times on
 | `tick` during a handover, worst | 60 µs | 0.2 ms |
 | `tick` that falls back | 2 µs | 3 µs |
 
-A policy with many tasks runs faster if it implements `slot_to_prefetch`, which is optional. `StrictPriority` is fastest with up to 64 different priorities, and keeps any others in a sorted map.
+A policy with many tasks runs faster if it implements `slot_to_prefetch`, which is optional. `StrictPriority` is fastest with up to 64 different priorities, and keeps any others in a sorted map. Both supplied policies can pause for longer when many tasks leave the middle of one long queue: up to about 0.1 ms with 100,000 in it, and 0.7 ms with 1,000,000.
 
 ## What's proved
 These hold for every call that returns, under a policy whose answers could be anything. The claims are on `Kernel` and its calls, in the terms of terms.stet, and a few more are in proved.stet. A program that imports the package proves some of them again for its own policies, which takes about half a minute the first time.
@@ -91,11 +91,12 @@ These hold for every call that returns, under a policy whose answers could be an
 - They show that the line is in order of waiting time. Which of two equal waiters comes first is only tested.
 
 ## What's only tested
-- That a call's work doesn't grow with the number of tasks. test/pauses.sh counts the work of an install, a fallback and each other call that changes the kernel, with 1,024 tasks and with 60,000, and fails if it's any more with the second. The rare spawn that grows a list is only timed, by the benchmarks.
+- That the kernel's own work in a call doesn't grow with the number of tasks. test/pauses.sh counts the work of an install, a fallback and each other call that changes the kernel, with 1,024 tasks and with 60,000, and fails if it's any more with the second. The rare call that grows a list is only timed, by the benchmarks.
+- That a tick's work keeps in step with the number of cores, under each supplied policy. The same script counts it.
 - Each task's priority and CPU time, each core's `queued`, and the rest of what a policy is shown.
 - That a tick queues a task where the policy placed it, and that the report and the policy hear of each refusal, with the right reason. The ticket in a `Starvation`.
 - When the built-in policy ends a time slice, and that an exited task's id never refers to a task again.
-- The two supplied policies and their queues.
+- The two supplied policies and their queues, and that round robin evens its queues out.
 
 The kernel is compared with a plain version on random calls, under a policy that often answers wrongly, and each supplied policy is compared with a plain version too. test/full_size.sh swaps and falls back with 100,000 tasks waiting, and test/busy_server.sh checks the busy server's results against those of the untuned code.
 

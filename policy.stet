@@ -30,7 +30,8 @@ pub trait Policy {
   pick(edit self, core: Size, cores: [Core]) -> Choice
 
   // Says whether a task that has been on its core for the time `ran` should be queued again. It
-  // isn't asked until some time has passed.
+  // isn't asked until some time has passed. The task may be one that this policy has never queued,
+  // if an earlier policy or the built-in one started it.
   should_preempt(edit self, task: Task, ran: Duration) -> Bool
 
   // Tells the policy that its last answer was invalid, and wasn't carried out.

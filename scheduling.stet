@@ -25,7 +25,8 @@ pub data Options {
   // How long the built-in policy lets a task run before it goes to the back of the line.
   time_slice: Span = 4ms,
 
-  // The most tasks that one call hands over to a new policy.
+  // The most tasks that one call hands over to a new policy. With fewer than `core_count`, a
+  // handover makes waits longer.
   batch_size: Count = 256,
 }
 
