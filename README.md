@@ -72,7 +72,7 @@ These hold for every call that returns, under a policy whose answers could be an
 
 **An invalid choice is never carried out.**
 - If a tick starts one of the policy's tasks, the policy chose it for that core in that tick, with its current ticket, and either had it on that core's queue or said `steal`. A core isn't left idle after a valid choice.
-- Tasks that are still to be handed over only start in the order of their waits, so a ticket from before a swap can't bring one forward.
+- Even if the policy chooses it by a ticket from before the swap, a task that's still to be handed over never starts while another of those has waited longer.
 - A choice that's carried out changes no other task, and no task is ever queued on a core that doesn't exist.
 
 **Starvation is always noticed, and nothing else throws a policy out.**
