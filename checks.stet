@@ -52,6 +52,8 @@ inline fn Kernel.carry_out_choice(edit self, core: Size, choice: Choice) -> Faul
       and every id: TaskId { id == ticket.task or @task(id) == (old self).task(id) }
   }
 
+  claim @keeps_other_cores(old self, core)
+
   // Whatever the policy says, it can't start a task that's running, blocked, gone or not its own.
   claim every id: TaskId {
     @status(id) == (old self).status(id) or (old self).status(id) is :with_policy(_)

@@ -92,9 +92,7 @@ inline fn Kernel.fill<P: Policy>(edit self, core: Size, edit installed: Installe
   claim @has_started_backlog_in_order(old self)
   claim @has_asked_for(core)
   claim @backlog <= old @backlog and (@backlog == 0 or @cores[core].running is not none)
-  claim every other in 0..@cores.size {
-    other == core or @cores[other].running == (old @cores)[other].running
-  }
+  claim @keeps_other_cores(old self, core)
 
   choice = ask_to_pick(edit installed, core, @cores)
   if installed.policy.slot_to_prefetch(core) is some(slot) { @slots.all.prefetch(slot) }
@@ -116,6 +114,7 @@ fn Kernel.fill_from_backlog(edit self, core: Size) {
     and @keeps_all_but(old self, id)
   claim @has_only_started(old self)
   claim @has_started_backlog_in_order(old self)
+  claim @keeps_other_cores(old self, core)
 
   @backlog -= 1
   slot = @line.step(later => @slots.all.prefetch(later))
@@ -169,6 +168,13 @@ inline fn Kernel.start_longest_waiter(edit self, core: Size) {
 
   slot = @line.pop_first(later => @slots.all.prefetch(later)) else panic("a task is waiting")
   start(edit @slots, slot, edit @cores, core, @now)
+}
+
+// Whether every core but this one is running what it was before.
+spec fn Kernel.keeps_other_cores(self, before: Kernel, core: Size) -> Bool {
+  @cores.size == before.cores.size and every other in 0..@cores.size {
+    other == core or @cores[other].running == before.cores[other].running
+  }
 }
 
 // What a tick's preemptions may do to each task.
