@@ -1,23 +1,10 @@
 # Notes
 
 ## Open questions
-- **Does the outgoing policy take part in a handover?** We assume not, since it may be the broken
-  one. Its tasks pass to the built-in policy at once, and from there to the new policy in batches.
-- **Does an invalid choice remove a policy?** We assume not. The choice is refused and reported, and
-  only starvation causes a fallback.
-- **What if a task starves because the machine is overloaded?** The kernel can't tell that from a
-  bad policy, so it falls back all the same. A policy that's installed over such a backlog lasts one
-  tick, unless it clears it. That includes a good policy installed just after a fallback, so wait
-  until `tick` returns none. The alternative is a grace period, in which tasks wait past the limit.
 - **Should a batch be at least as large as the number of cores?** We keep to `batch_size`. If that's
   smaller, as the default is with over 256 cores, the backlog moves more slowly than the cores would
   have run it. A swap can then starve a task, and throw out a policy that was never given it. The
   alternative is to raise the batch to the number of cores, or to refuse such options.
-- **Does a program have more than one kernel?** We assume not. A kernel can't tell its own task ids
-  and installed policies from another's, or a copy's, so a mix-up can end the wrong task or give a
-  ticket to the wrong policy. Telling them apart needs a name from the caller, or a random one.
-- **Should a policy that panics or hangs cause a fallback?** We assume not, so it stops its caller.
-  Containing it would mean running each answer in an isolated task, on a copy of the policy.
 
 ## Rules that must always hold
 1. No task is lost or run twice: every runnable task belongs to exactly one policy or one core, at
@@ -47,3 +34,11 @@
 - A task that becomes runnable during a handover goes straight to the new policy. One that was
   already waiting isn't seen by that policy until its batch comes, whatever its priority.
 - Supplying a replaced policy while another is in charge fails, and changes nothing.
+- The outgoing policy takes no part in a handover. Its tasks pass to the built-in policy at once, and
+  from there to the new policy in batches.
+- An invalid choice doesn't remove a policy. It's refused and reported, and only starvation causes a
+  fallback.
+- Overload causes a fallback, and a new policy gets no grace period, since the limit is a promise to
+  the tasks. A policy that's installed while tasks are overdue lasts one tick, unless it clears them.
+- Keeping each kernel's task ids and installed policies apart from another's is the caller's job.
+- A policy that panics or hangs does the same to its caller, with no fallback.

@@ -41,9 +41,11 @@ demo/main.stet is a longer example, with a policy of its own. To run it: `stet b
 
 **Handover.** A swap makes every ticket stale at once, which leaves the waiting tasks with the built-in policy. Each tick then moves `batch_size` of them to the new policy, longest waiters first. Meanwhile the built-in policy runs the rest on any core that the new one leaves idle. Keep `batch_size` at least as large as `core_count`, or the handover itself can starve a task.
 
-**Fallback.** When a task has waited longer than `wait_limit`, the tickets go stale in the same way, and the built-in policy keeps the tasks. Go on supplying the same policy, which is ignored, until you install another.
+**Fallback.** When a task has waited longer than `wait_limit`, the tickets go stale in the same way, and the built-in policy keeps the tasks. Go on supplying the same policy, which is ignored, until you install another. Overload causes a fallback too, and a new policy gets no grace period, so let the waits come back under the limit before you try one.
 
 The kernel checks a policy's answers, and doesn't sandbox its code. A policy that panics or never returns does the same to its caller.
+
+**More than one kernel.** It's your job to keep each kernel's task ids and installed policies apart from another's, or a copy's. Every kernel numbers them in the same way, so it accepts another's whenever the numbers match. A mixed-up id can wake, block or end the wrong task. A mixed-up policy is given tickets that the one in charge never sees, so their tasks can starve and a good policy be thrown out.
 
 ## Speed
 bench/busy_server.stet runs 100,000 tasks on 64 cores for 600,000 ticks, while they block, wake, exit and spawn, and swaps policies every 2,000 ticks. On one shared machine that takes 2.1 s and 9 MB in all. The longest call takes about 25 µs, apart from the machine's own pauses, which can be far longer.

@@ -1,4 +1,5 @@
 import scheduling { Kernel, Options, Starvation, Ticket }
+import scheduling/policies { RoundRobin }
 import ./puppet { Puppet, on_cores }
 
 const options = Options { core_count: 1, wait_limit: 10ms, time_slice: 4ms, batch_size: 1 }
@@ -79,6 +80,20 @@ test "starvation under the built-in policy is reported, and isn't a fallback" {
   expect kernel.tick(11ms, edit plain) is some(starvation)
     and "{starvation}" == "at 11ms, task 2 had waited 11ms under the built-in policy"
   expect kernel.report.last_fallback is none
+}
+
+test "overload causes a fallback, and the next policy gets no grace period" {
+  var kernel = Kernel(Options { core_count: 1, wait_limit: 2ms })
+  var policy = kernel.install(RoundRobin(1ms))
+  tasks = List.filled_by(5, _ => kernel.spawn(edit policy))
+  for _ in 0..2 { expect kernel.tick(1ms, edit policy) is none }
+  expect kernel.tick(1ms, edit policy) is some(first)
+    and (first.replaced, first.task, first.waited) == (1, tasks[3], 3ms)
+
+  policy = kernel.install(RoundRobin(1ms))
+  expect kernel.tick(1ms, edit policy) is some(second)
+    and (second.replaced, second.task, second.waited) == (2, tasks[4], 4ms)
+  expect kernel.in_charge is none
 }
 
 // Each time that a payment ends, the caller fills the core at once with a tick of no length. The
