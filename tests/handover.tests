@@ -1,4 +1,5 @@
-import scheduling { Installed, Kernel, Options, TaskId }
+import scheduling { Installed, Kernel, Options, Policy, TaskId }
+import scheduling/policies { RoundRobin, StrictPriority }
 import ./puppet { Puppet, on_cores }
 
 // One core, with task 1 running and tasks 2 to 7 waiting since 0s. The time is 1ms.
@@ -70,4 +71,67 @@ test "going back to the built-in policy by installing it again keeps the cores b
   previous = kernel.install(previous.policy)
   kernel.tick(1ms, edit previous)
   expect on_cores(kernel) == [1, 2] and kernel.in_charge is none
+}
+
+// Runs tasks that never block under a policy, and then under a fresh copy of it. None may starve.
+fn swap_for_itself<P: Policy + Copy>(
+  policy: P,
+  options: Options,
+  task_count: Size,
+  ticks_before: Size,
+  ticks_after: Size,
+) {
+  var kernel = Kernel(options)
+  var installed = kernel.install(policy)
+  for _ in 0..task_count { _ = kernel.spawn(edit installed) }
+  for _ in 0..ticks_before { expect kernel.tick(1ms, edit installed) == none }
+
+  installed = kernel.install(policy)
+  for _ in 0..ticks_after { expect kernel.tick(1ms, edit installed) == none }
+  expect kernel.in_charge == 2
+}
+
+test "a swap on 512 cores, with the default batch size, doesn't throw out a good policy" {
+  options = Options { core_count: 512, wait_limit: 294ms }
+  swap_for_itself(
+    RoundRobin(1ms),
+    options,
+    task_count: 100_000,
+    ticks_before: 600,
+    ticks_after: 600,
+  )
+}
+
+test "a swap with a batch size of 1 doesn't throw out a good policy" {
+  options = Options { core_count: 4, wait_limit: 9ms, batch_size: 1 }
+  swap_for_itself(RoundRobin(1ms), options, task_count: 40, ticks_before: 30, ticks_after: 100)
+  swap_for_itself(StrictPriority(1ms), options, task_count: 40, ticks_before: 30, ticks_after: 100)
+}
+
+test "a batch is the batch size or a task for each core, whichever is more" {
+  cases: List<(Int, List<Int>)> = [(1, [10, 6, 2, 0]), (6, [20, 14, 8, 2, 0])]
+  (batch_size, counts) = each(cases)
+  options = Options { core_count: 4, wait_limit: 1s, batch_size }
+  var kernel = Kernel(options)
+  var built_in = kernel.install_built_in()
+  for _ in 0..counts[0] { _ = kernel.spawn(edit built_in) }
+
+  var round_robin = kernel.install(RoundRobin(1ms))
+  for left in counts {
+    expect kernel.handover_left() == left
+    kernel.hand_over(edit round_robin)
+  }
+
+  expect kernel.options == options
+}
+
+test "a tick hands over a task for each core, and the built-in policy runs the next ones" {
+  var kernel = Kernel(Options { core_count: 4, wait_limit: 1s, batch_size: 1 })
+  var built_in = kernel.install_built_in()
+  tasks = List.filled_by(10, _ => kernel.spawn(edit built_in))
+  var idler = kernel.install(Puppet {})
+  kernel.tick(1ms, edit idler)
+  expect given(idler) == [1, 2, 3, 4] and tasks[..4].all(id => kernel.status(id) is :with_policy(_))
+  expect on_cores(kernel) == [5, 6, 7, 8]
+  expect kernel.handover_left() == 2 and tasks[8..].all(id => kernel.status(id) == :with_built_in)
 }
