@@ -67,6 +67,8 @@ inline fn Kernel.requeue<P: Policy>(
 }
 
 simd fn Kernel.fill_idle_cores<P: Policy>(edit self, edit installed: Installed<P>) {
+  // The policy has a task from ahead of the backlog for every core.
+  proved require @backlog == 0 or @line.passed >= @cores.size
   claim @has_only_run_chosen(old self)
   claim @has_started_backlog_in_order(old self)
   claim every core in 0..@cores.size { @has_asked_for(core) }
@@ -79,20 +81,34 @@ simd fn Kernel.fill_idle_cores<P: Policy>(edit self, edit installed: Installed<P
     invariant @has_started_backlog_in_order(old self)
     invariant every filled in 0..core { @has_asked_for(filled) }
     invariant @backlog <= old @backlog
+    invariant @backlog == 0 or @line.passed >= @cores.size - core
     invariant @backlog == 0 or every filled in 0..core { @cores[filled].running is not none }
 
+    proof policy_has_front_of_line(self)
     if @cores[core].running is none { @fill(core, edit installed) }
+  }
+}
+
+// A task that's ahead of the backlog has been handed over, and has waited at least as long.
+proof fn policy_has_front_of_line(kernel: Kernel) {
+  claim if kernel.backlog > 0 and kernel.line.passed > 0 { kernel.policy_has_longest_waiter() }
+
+  if kernel.backlog > 0 and kernel.line.passed > 0 {
+    prove kernel.status(kernel.slots.id(kernel.line.waiters[0].slot)) is :with_policy(_)
   }
 }
 
 // Finds a task for an idle core.
 inline fn Kernel.fill<P: Policy>(edit self, core: Size, edit installed: Installed<P>) {
+  // A handover never leaves a policy with no choice but to start a task out of turn.
+  proved require @backlog == 0 or @policy_has_longest_waiter()
   claim @has_only_started(old self)
   claim @has_only_run_chosen(old self)
   claim @has_started_backlog_in_order(old self)
   claim @has_asked_for(core)
   claim @backlog <= old @backlog and (@backlog == 0 or @cores[core].running is not none)
   claim @keeps_other_cores(old self, core)
+  claim @line.passed >= old @line.passed - 1
 
   choice = ask_to_pick(edit installed, core, @cores)
   if installed.policy.slot_to_prefetch(core) is some(slot) { @slots.all.prefetch(slot) }

@@ -1,3 +1,4 @@
+import random
 import scheduling { Installed, Kernel, Options, Policy, TaskId }
 import scheduling/policies { RoundRobin, StrictPriority }
 import ./puppet { Puppet, on_cores }
@@ -134,4 +135,51 @@ test "a tick hands over a task for each core, and the built-in policy runs the n
   expect given(idler) == [1, 2, 3, 4] and tasks[..4].all(id => kernel.status(id) is :with_policy(_))
   expect on_cores(kernel) == [5, 6, 7, 8]
   expect kernel.handover_left() == 2 and tasks[8..].all(id => kernel.status(id) == :with_built_in)
+}
+
+// With equal priorities, strict priority picks its longest waiter, from any core's queue.
+test "if a policy picks its longest waiter, no task starts ahead of the backlog" (seed: Int) {
+  var rng = random.new(seed)
+  var kernel = Kernel(Options {
+    core_count: 1 + rng.below(12),
+    wait_limit: if rng.below(4) == 0 { rng.below(40) * 1ms } else { 1h },
+    time_slice: rng.below(4) * 1ms,
+    batch_size: 1 + rng.below(16),
+  })
+
+  var policy = kernel.install(StrictPriority(1ms))
+  var tasks = List.filled_by(rng.below(100), _ => kernel.spawn(edit policy))
+  for _ in 0..60 {
+    match rng.below(8) {
+      0 | 1 => policy = kernel.install(StrictPriority(rng.below(3) * 1ms))
+      2 => kernel.hand_over(edit policy)
+      3 => tasks.push(kernel.spawn(edit policy))
+      4 if not tasks.is_empty() =>
+        kernel.exit(tasks.swap_remove(rng.below(tasks.size)), edit policy)
+      else => {}
+    }
+
+    if rng.choice(tasks) is some(task) { kernel.block(task, edit policy) }
+    if rng.choice(tasks) is some(task) { kernel.wake(task, edit policy) }
+    before = kernel
+    kernel.tick(rng.below(3) * 1ms, edit policy)
+    if kernel.in_charge is not none { expect_none_started_ahead_of_backlog(before, kernel, tasks) }
+  }
+}
+
+fn expect_none_started_ahead_of_backlog(before: Kernel, after: Kernel, tasks: [TaskId]) {
+  backlog = tasks.filter(id => after.status(id) == :with_built_in)
+  oldest = backlog.map(id => since(after, id)).min() else return
+  for id in after.cores.filter_map(core => core.running) {
+    if before.status(id) is not :running(_) {
+      expect since(before, id) <= oldest
+    } else if since(after, id) != since(before, id) {
+      // It was preempted and started again, so it hasn't waited at all.
+      expect before.now <= oldest
+    }
+  }
+}
+
+fn since(kernel: Kernel, id: TaskId) -> Duration {
+  kernel.task(id)?.since else panic("the task hasn't exited")
 }
