@@ -1,10 +1,7 @@
 # Notes
 
 ## Open questions
-- **Should a batch be at least as large as the number of cores?** We keep to `batch_size`. If that's
-  smaller, as the default is with over 256 cores, the backlog moves more slowly than the cores would
-  have run it. A swap can then starve a task, and throw out a policy that was never given it. The
-  alternative is to raise the batch to the number of cores, or to refuse such options.
+None.
 
 ## Rules that must always hold
 1. No task is lost or run twice: every runnable task belongs to exactly one policy or one core, at
@@ -15,7 +12,11 @@
 4. A policy is never thrown out while every task is within the limit.
 5. Tasks keep running during a swap: it stops no running task, and no core idles while a task is
    still to be handed over.
-6. Pauses stay short: no call hands over more than one batch, however many tasks are waiting.
+6. Pauses stay short: no call hands over more than one batch, however many tasks are waiting. A
+   batch is `batch_size` tasks or one for each core, whichever is more, or all that are left if
+   that's fewer.
+7. Under a policy that always picks its longest waiter, from any core's queue, no task starts while
+   one that has waited longer is still to be handed over, whatever the options.
 
 ## Other rules
 - Time passes only in `tick`, and the watch looks at the end of each, so starvation is noticed up to
@@ -34,6 +35,7 @@
 - A task that becomes runnable during a handover goes straight to the new policy. One that was
   already waiting isn't seen by that policy until its batch comes, whatever its priority.
 - Supplying a replaced policy while another is in charge fails, and changes nothing.
+- A `batch_size` below `core_count` isn't refused, and the options read back as they were given.
 - The outgoing policy takes no part in a handover. Its tasks pass to the built-in policy at once, and
   from there to the new policy in batches.
 - An invalid choice doesn't remove a policy. It's refused and reported, and only starvation causes a

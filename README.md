@@ -39,7 +39,7 @@ demo/main.stet is a longer example, with a policy of its own. To run it: `stet b
 ## How it works
 **Tickets.** A policy implements the trait in policy.stet. It gets a numbered ticket for each task that's queued, and returns one to run that task. The kernel refuses a ticket that's used, withdrawn, made up or from before a swap, one that's for another core unless the policy says `steal`, and a placement on a core that doesn't exist.
 
-**Handover.** A swap makes every ticket stale at once, which leaves the waiting tasks with the built-in policy. Each tick then moves `batch_size` of them to the new policy, longest waiters first. Meanwhile the built-in policy runs the rest on any core that the new one leaves idle. Keep `batch_size` at least as large as `core_count`, or the handover itself can starve a task.
+**Handover.** A swap makes every ticket stale at once, which leaves the waiting tasks with the built-in policy. Each tick then moves a batch of them to the new policy, longest waiters first. A batch is `batch_size` tasks or one for each core, whichever is more. Meanwhile the built-in policy runs the rest on any core that the new one leaves idle.
 
 **Fallback.** When a task has waited longer than `wait_limit`, the tickets go stale in the same way, and the built-in policy keeps the tasks. Go on supplying the same policy, which is ignored, until you install another. Overload causes a fallback too, and a new policy gets no grace period, so let the waits come back under the limit before you try one.
 
@@ -85,6 +85,7 @@ These hold for every call that returns, under a policy whose answers could be an
 **Tasks keep running during a swap, and move in batches.**
 - An install stops no task. While a policy is in charge, a tick only stops a task if that policy says to.
 - `handover_left()` counts exactly the tasks that are still to be handed over. A tick or a `hand_over` moves one batch of them, longest waiters first, and they stay with the new policy until they run, block or exit, or it's replaced.
+- Whenever the policy is asked to pick during a handover, it has a task that has waited at least as long as any that's still to be handed over, whatever the options. So it never has to start a task ahead of one of those.
 - No core is idle for a tick while a task is still to be handed over, or is waiting under the built-in policy.
 
 **Where the proofs stop.**

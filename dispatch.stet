@@ -13,7 +13,7 @@ fn Kernel.schedule<P: Policy>(edit self, edit installed: Installed<P>) {
   claim @has_advanced_handover(old self)
   claim every at in 0..old @backlog {
     status = @status((old self).in_backlog(at))
-    if at >= @options.batch_size { status is not :with_policy(_) } else { status != :with_built_in }
+    if at >= @full_batch() { status is not :with_policy(_) } else { status != :with_built_in }
   }
 
   claim if @has_idle_core() {

@@ -22,7 +22,7 @@ pub fn Kernel.handover_left(self) -> Size { @backlog }
 pub fn Kernel.hand_over<P: Policy>(edit self, edit installed: Installed<P>) fails Error {
   claim fails == not (old self).accepts(old installed.id)
   claim if succeeds {
-    @has_handed_over(old self, min(@options.batch_size, old @handover_left()))
+    @has_handed_over(old self, min(@full_batch(), old @handover_left()))
   }
 
   @check_supplied(installed.id)
@@ -32,10 +32,13 @@ pub fn Kernel.hand_over<P: Policy>(edit self, edit installed: Installed<P>) fail
 // A task keeps its place in the line and the time when it began to wait, or else frequent swaps
 // would hide starvation.
 simd fn Kernel.hand_over_batch<P: Policy>(edit self, edit installed: Installed<P>) {
-  claim @has_handed_over(old self, min(@options.batch_size, old @backlog))
+  claim @has_handed_over(old self, min(@full_batch(), old @backlog))
   claim @has_told_policy(old self) and give_ticket.calls.size == @last_ticket - old @last_ticket
 
-  for done in 0..min(@options.batch_size, @backlog) {
+  // Every core may pick in one tick. With fewer tasks than that, the policy would run out of long
+  // waiters, and start newer tasks ahead of the backlog.
+  batch = max(@options.batch_size, @cores.size)
+  for done in 0..min(batch, @backlog) {
     invariant @has_told_policy(old self) and give_ticket.calls.size == done
 
     @offer(@take_from_backlog(), edit installed)

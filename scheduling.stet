@@ -25,8 +25,7 @@ pub data Options {
   // How long the built-in policy lets a task run before it goes to the back of the line.
   time_slice: Span = 4ms,
 
-  // The most tasks that one call hands over to a new policy. With fewer than `core_count`, a
-  // handover makes waits longer.
+  // One call hands over this many tasks to a new policy, or one for each core if that's more.
   batch_size: Count = 256,
 }
 
@@ -254,7 +253,7 @@ pub fn Kernel.tick<P: Policy>(
   // It hands over the backlog's first batch, and no more.
   claim every at in 0..old @handover_left() {
     status = @status((old self).in_backlog(at))
-    if at >= @options.batch_size {
+    if at >= @full_batch() {
       status is not :with_policy(_)
     } else if succeeds and result is none {
       status != :with_built_in

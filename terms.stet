@@ -122,6 +122,9 @@ spec fn Kernel.policy_has_longest_waiter(self) -> Bool {
   }
 }
 
+// How many tasks one call hands over, unless fewer are left.
+spec fn Kernel.full_batch(self) -> Int { max(@options.batch_size, @options.core_count) }
+
 // The task that's to be handed over after `at` others.
 internal spec fn Kernel.in_backlog(self, at: Int) -> TaskId {
   require 0 <= at < @backlog
@@ -168,7 +171,7 @@ spec fn Kernel.has_handed_over(self, before: Kernel, count: Int) -> Bool {
 
 // Whether the backlog has shrunk by a batch, and none of the policy's tasks has left it but to run.
 spec fn Kernel.has_advanced_handover(self, before: Kernel) -> Bool {
-  @backlog <= max(before.backlog - @options.batch_size, 0) and every id: TaskId {
+  @backlog <= max(before.backlog - @full_batch(), 0) and every id: TaskId {
     if before.status(id) is :with_policy(_) { @keeps(before, id) or @status(id) is :running(_) }
   }
 }

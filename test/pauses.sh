@@ -43,6 +43,8 @@ check 'install the built-in policy' "$tick" 'kernel.install_built_in().id == 2'
 check 'fall back' "$tick" "$fall_back"
 check 'fall back during a handover' "$swap" "$fall_back"
 check 'hand over' "$swap" 'kernel.hand_over(edit policy); kernel.cores[0].queued == 64'
+check 'hand over on more cores than the batch size' "$swap" \
+  'kernel.hand_over(edit policy); kernel.cores[0].queued == 128' 128
 check 'tick' "$tick" "$tick"
 check 'tick during a handover' "$swap" "$tick"
 check 'tick under the built-in policy' "$restore" "$tick"

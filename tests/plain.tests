@@ -93,7 +93,9 @@ fn PlainKernel.give_to_policy(edit self, id: TaskId) {
 pub fn PlainKernel.hand_over(edit self) {
   if @in_charge is none { return }
   left = @tasks.filter(task => task.status == :with_built_in)
-  for task in left.first_items(@options.batch_size) { @give_to_policy(task.id) }
+  for at, task in left {
+    if at < @options.batch_size or at < @options.core_count { @give_to_policy(task.id) }
+  }
 }
 
 // `choose` is asked about each idle core, while a policy is in charge.
