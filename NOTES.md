@@ -1,7 +1,9 @@
 # Notes
 
 ## Open questions
-None.
+- **May a swap to round robin make waits a little longer?** We assume so. Each core prefers its own
+  queue, so rule 7 doesn't cover it, and a limit with no slack can still throw it out. README.md has
+  the figures. Mending that would change its answers where `batch_size` is at least `core_count`.
 
 ## Rules that must always hold
 1. No task is lost or run twice: every runnable task belongs to exactly one policy or one core, at

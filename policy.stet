@@ -20,7 +20,8 @@ pub trait Policy {
   // Says which core a runnable task should be queued on.
   place(edit self, task: Task, cores: [Core]) -> Int
 
-  // Gives the policy the ticket for a task, which is now queued on `task.core`.
+  // Gives the policy the ticket for a task, which is now queued on `task.core`. A handover brings
+  // old tasks after newer ones, so order them by `task.since`.
   enqueue(edit self, ticket: Ticket, task: Task)
 
   // Takes a ticket back, because its task has blocked or exited while it was queued.
