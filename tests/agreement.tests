@@ -146,8 +146,9 @@ fn Pair.expect_agreement(self) {
   }
 
   expect @puppet.policy.tickets == @plain.issued and @puppet.policy.withdrawn == @plain.withdrawn
-  expect @puppet.policy.refusals.map(refusal => refusal.fault) == @plain.faults
-  expect @kernel.report.refusal_count == @plain.faults.size
+  expect @puppet.policy.refusals == @plain.refusals
+  expect @kernel.report.refusal_count == @plain.refusals.size
+  expect @kernel.report.last_refusal == @plain.refusals.last()
   expect @kernel.report.last_fallback == @plain.last_fallback
 }
 

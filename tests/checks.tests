@@ -1,4 +1,4 @@
-import scheduling { Choice, Fault, Installed, Kernel, Options, TaskId, Ticket }
+import scheduling { Choice, Fault, Installed, Kernel, Options, Refusal, TaskId, Ticket }
 import ./puppet { Puppet, on_cores }
 
 // Two cores, with tasks 1 and 2 queued on core 0.
@@ -93,4 +93,31 @@ test "a replaced policy can't be supplied, and its tickets are no use to its suc
   expect kernel.tick(1ms, edit outgoing) fails :wrong_policy(1)
   expect kernel.hand_over(edit outgoing) fails :wrong_policy(1)
   expect choose(edit kernel, edit incoming, [:run(ticket)]) == [:stale_ticket(ticket)]
+}
+
+// Two cores, with task 1 queued on core 0.
+fn one_queued() -> (Kernel, Installed<Puppet>, Ticket) {
+  var kernel = Kernel(Options { core_count: 2, wait_limit: 1s })
+  var puppet = kernel.install(Puppet {})
+  _ = kernel.spawn(edit puppet)
+  ticket = puppet.policy.tickets[0]
+  (kernel, puppet, ticket)
+}
+
+test "the report holds the latest refusal" {
+  var (kernel, puppet, ticket) = one_queued()
+  _ = choose(edit kernel, edit puppet, [:run(Ticket { ..ticket, number: 99 }), :idle])
+  _ = choose(edit kernel, edit puppet, [:idle, :run(ticket)])
+  expect kernel.report.refusal_count == 2
+  expect kernel.report.last_refusal is some(refusal)
+    and "{refusal}" == "at 1ms, policy 1 chose task 1 for core 1, where it isn't queued"
+}
+
+test "a refused choice names the core that asked, in the report and to the policy" {
+  var (kernel, puppet, ticket) = one_queued()
+  _ = choose(edit kernel, edit puppet, [:idle, :idle])
+  _ = choose(edit kernel, edit puppet, [:idle, :run(ticket)])
+  expected = Refusal { policy: 1, at: 1ms, core: 1, fault: :wrong_core(ticket) }
+  expect kernel.report.refusal_count == 1 and kernel.report.last_refusal == expected
+  expect puppet.policy.refusals == [expected]
 }

@@ -1,6 +1,6 @@
 // A slow and obvious kernel, which keeps each task's owner in one list and searches it for
 // everything. It shares only data types with the package. Its caller gives the policy's answers.
-import scheduling { Choice, Fault, Options, Starvation, Status, TaskId, Ticket, PolicyId }
+import scheduling { Choice, Fault, Options, Refusal, Starvation, Status, TaskId, Ticket, PolicyId }
 
 pub data PlainTask {
   id: TaskId,
@@ -19,7 +19,7 @@ pub data PlainKernel {
   tasks: List<PlainTask> = [],
   issued: List<Ticket> = [],
   withdrawn: List<Ticket> = [],
-  faults: List<Fault> = [],
+  refusals: List<Refusal> = [],
   last_fallback: Starvation? = none,
 
   // The policy's answer to where a task should go.
@@ -82,7 +82,7 @@ fn PlainKernel.give_to_policy(edit self, id: TaskId) {
   if 0 <= @placement < @options.core_count {
     @task(id).core = @placement
   } else {
-    @faults.push(:no_such_core(@placement))
+    @refuse(@task(id).core, :no_such_core(@placement))
   }
 
   ticket = Ticket { number: @issued.size + 1, task: id }
@@ -133,16 +133,21 @@ pub fn PlainKernel.tick(
 fn PlainKernel.accept(edit self, core: Size, choice: Choice) -> TaskId? {
   (:run(ticket) | :steal(ticket)) = choice else return none
   if not @issued.any(issued => issued.number == ticket.number) {
-    @faults.push(:unknown_ticket(ticket))
+    @refuse(core, :unknown_ticket(ticket))
   } else if not @good_tickets().has(ticket) {
-    @faults.push(:stale_ticket(ticket))
+    @refuse(core, :stale_ticket(ticket))
   } else if choice == :run(ticket) and @task(ticket.task).core != core {
-    @faults.push(:wrong_core(ticket))
+    @refuse(core, :wrong_core(ticket))
   } else {
     return ticket.task
   }
 
   none
+}
+
+fn PlainKernel.refuse(edit self, core: Size, fault: Fault) {
+  policy = @in_charge else panic("only the policy in charge is asked anything")
+  @refusals.push(Refusal { policy, at: @now, core, fault })
 }
 
 fn PlainKernel.watch(edit self) -> Starvation? {
