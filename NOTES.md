@@ -19,6 +19,8 @@
    that's fewer.
 7. Under a policy that always picks its longest waiter, from any core's queue, no task starts while
    one that has waited longer is still to be handed over, whatever the options.
+8. After each call, the report's last refusal is the latest answer that was refused, with its policy,
+   time, core and reason, just as that policy was told. For a choice, that's the core that asked.
 
 ## Other rules
 - Time passes only in `tick`, and the watch looks at the end of each, so starvation is noticed up to

@@ -80,6 +80,7 @@ These hold for every call that returns, under a policy whose answers could be an
 - If a tick starts one of the policy's tasks, the policy chose it for that core in that tick, with its current ticket, and either had it on that core's queue or said `steal`. A core isn't left idle after a valid choice.
 - Even if the policy chooses it by a ticket from before the swap, a task that's still to be handed over never starts while another of those has waited longer.
 - A choice that's carried out changes no other task, and no task is ever queued on a core that doesn't exist.
+- After each call, the report counts every refusal that a policy has been told of, and holds the latest, just as it was told. The refusal of a choice names the policy, the time and the core that asked.
 
 **Starvation is always noticed, and nothing else throws a policy out.**
 - A tick returns a starving task exactly when some task has waited past the limit, and no task has waited longer than the one that it names. The built-in policy is then in charge. If a policy was thrown out, `report.last_fallback` names that task too.
@@ -94,15 +95,16 @@ These hold for every call that returns, under a policy whose answers could be an
 
 **Where the proofs stop.**
 - They don't limit a call's work or time, or show that it never panics.
-- They take `status` as the meaning of who has a task. They see what a policy is told and what it answers through four one-line functions in policy.stet, which are only tested.
+- They take `status` as the meaning of who has a task. They see what a policy is told and what it answers through five one-line functions in policy.stet, which are only tested.
 - They show that the line is in order of waiting time. Which of two equal waiters comes first is only tested.
 
 ## What's only tested
 - That the kernel's own work in a call doesn't grow with the number of tasks. test/pauses.sh counts the work of an install, a fallback and each other call that changes the kernel, with 1,024 tasks and with 60,000, and fails if it's any more with the second. The rare call that grows a list is only timed, by the benchmarks.
 - That a tick's work keeps in step with the number of cores, under each supplied policy. The same script counts it.
 - Each task's priority and CPU time, each core's `queued`, and the rest of what a policy is shown.
-- That a tick queues a task where the policy placed it, and that the report and the policy hear of each refusal, with the right reason. The ticket in a `Starvation`.
+- That a tick queues a task where the policy placed it, and that the policy is told of each answer that's refused and no other, with the right reason. The policy, time and core in the refusal of a placement, and the ticket in a `Starvation`.
 - When the built-in policy ends a time slice, and that an exited task's id never refers to a task again.
+- That no task starts ahead of one that's still to be handed over, under `StrictPriority` with equal priorities.
 - The two supplied policies and their queues, and that round robin evens its queues out.
 
 The kernel is compared with a plain version on random calls, under a policy that often answers wrongly, and each supplied policy is compared with a plain version too. test/full_size.sh swaps and falls back with 100,000 tasks waiting, and test/busy_server.sh checks the busy server's results against those of the untuned code.

@@ -87,7 +87,7 @@ fn Kernel.refuse<P: Policy>(edit self, core: Size, fault: Fault, edit installed:
   refusal = Refusal { policy: installed.id, at: @now, core, fault }
   @report.refusal_count += 1
   @report.last_refusal = refusal
-  installed.policy.refused(refusal)
+  give_refusal(edit installed, refusal)
 }
 
 spec fn Kernel.is_valid_choice(self, core: Size, choice: Choice) -> Bool {

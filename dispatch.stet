@@ -7,6 +7,7 @@ fn Kernel.schedule<P: Policy>(edit self, edit installed: Installed<P>) {
   claim every id: TaskId { @carries_over(old self, id) }
   claim @has_told_policy(old self) and give_ticket.calls.size == @last_ticket - old @last_ticket
   claim @runs_only_valid_choices(old self)
+  claim @has_reported_refusals(old self)
   claim @has_started_backlog_in_order(old self)
   claim every core in 0..@cores.size { @has_asked_for(core) }
   claim @has_only_stopped_when_told(old self)
@@ -31,10 +32,13 @@ fn Kernel.schedule<P: Policy>(edit self, edit installed: Installed<P>) {
 simd fn Kernel.preempt<P: Policy>(edit self, edit installed: Installed<P>) {
   require @in_charge is not none
   claim @has_only_preempted(old self) and @has_only_stopped_when_told(old self)
+  claim @line.passed == old @line.passed
+  claim @has_reported_refusals(old self)
   claim @has_told_policy(old self) and give_ticket.calls.size == @last_ticket - old @last_ticket
 
   for core in 0..@cores.size {
     invariant @has_only_preempted(old self) and @has_only_stopped_when_told(old self)
+    invariant @has_reported_refusals(old self)
 
     id = @preemptible_task(core) else continue
     task = @running_task(id.slot)
@@ -59,6 +63,7 @@ inline fn Kernel.requeue<P: Policy>(
 ) {
   proved require @in_charge is not none and @cores.get(core)?.running == id
   claim @has_just_queued(id) and @keeps_all_but(old self, id)
+  claim @has_reported_refusals(old self)
   claim @has_told_policy(old self) and give_ticket.calls.size == @last_ticket - old @last_ticket
 
   @stop(id.slot, core)
@@ -73,11 +78,13 @@ simd fn Kernel.fill_idle_cores<P: Policy>(edit self, edit installed: Installed<P
   claim @has_started_backlog_in_order(old self)
   claim every core in 0..@cores.size { @has_asked_for(core) }
   claim @backlog <= old @backlog and (@backlog == 0 or not @has_idle_core())
+  claim @has_reported_refusals(old self)
   claim @has_only_started(old self)
 
   for core in 0..@cores.size {
     invariant @has_only_started(old self)
     invariant @has_only_run_chosen(old self)
+    invariant @has_reported_refusals(old self)
     invariant @has_started_backlog_in_order(old self)
     invariant every filled in 0..core { @has_asked_for(filled) }
     invariant @backlog <= old @backlog
@@ -106,6 +113,11 @@ inline fn Kernel.fill<P: Policy>(edit self, core: Size, edit installed: Installe
   claim @has_only_run_chosen(old self)
   claim @has_started_backlog_in_order(old self)
   claim @has_asked_for(core)
+  claim @has_reported_refusals(old self)
+  claim every give_refusal(_, refusal) returned _ {
+    refusal.policy == installed.id and refusal.at == @now and refusal.core == core
+  }
+
   claim @backlog <= old @backlog and (@backlog == 0 or @cores[core].running is not none)
   claim @keeps_other_cores(old self, core)
   claim @line.passed >= old @line.passed - 1

@@ -33,13 +33,18 @@ pub fn Kernel.hand_over<P: Policy>(edit self, edit installed: Installed<P>) fail
 // would hide starvation.
 simd fn Kernel.hand_over_batch<P: Policy>(edit self, edit installed: Installed<P>) {
   claim @has_handed_over(old self, min(@full_batch(), old @backlog))
+  claim @backlog == 0 or @line.passed >= @cores.size
+  claim @has_reported_refusals(old self)
   claim @has_told_policy(old self) and give_ticket.calls.size == @last_ticket - old @last_ticket
 
   // Every core may pick in one tick. With fewer tasks than that, the policy would run out of long
   // waiters, and start newer tasks ahead of the backlog.
   batch = max(@options.batch_size, @cores.size)
   for done in 0..min(batch, @backlog) {
+    // Without this, the proof takes a long search.
+    invariant @has_handed_over(old self, done) and @line.passed == old @line.passed + done
     invariant @has_told_policy(old self) and give_ticket.calls.size == done
+    invariant @has_reported_refusals(old self)
 
     @offer(@take_from_backlog(), edit installed)
   }
@@ -48,6 +53,8 @@ simd fn Kernel.hand_over_batch<P: Policy>(edit self, edit installed: Installed<P
 // Gives a ticket to the backlog's longest waiter, which stays in the line, and returns its slot.
 inline fn Kernel.take_from_backlog(edit self) -> u32 {
   proved require @backlog > 0
+  claim @slots.id(result) == (old self).in_backlog(0)
+  claim @has_handed_over(old self, 1) and @keeps_all_but(old self, @slots.id(result))
 
   @backlog -= 1
   slot = @line.step(later => @slots.all.prefetch(later))
@@ -85,6 +92,7 @@ inline fn Kernel.offer<P: Policy>(edit self, slot: u32, edit installed: Installe
     and @slots.all[slot].ticket == (old @slots).all[slot].ticket
     and @slots.all[slot].since == (old @slots).all[slot].since
   claim give_ticket.calls.size == 1
+  claim @has_reported_refusals(old self)
   claim any give_ticket(_, ticket, task) returned _ {
     ticket == Ticket { number: @slots.all[slot].ticket, task: @slots.id(slot) }
       and task.id == ticket.task

@@ -75,6 +75,10 @@ inline fn take_ticket_back<P: Policy>(edit installed: Installed<P>, ticket: Tick
   installed.policy.withdraw(ticket, task)
 }
 
+inline fn give_refusal<P: Policy>(edit installed: Installed<P>, refusal: Refusal) {
+  installed.policy.refused(refusal)
+}
+
 // Puts a policy in charge, without visiting any task. No running task is stopped. Every earlier
 // ticket goes stale, so the outgoing policy isn't needed again and can be dropped. The ticks that
 // follow hand the waiting tasks over.

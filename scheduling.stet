@@ -152,6 +152,8 @@ pub type Kernel {
   claim every pub method except [install, install_built_in] {
     if succeeds { give_ticket.calls.size == @last_ticket - old @last_ticket }
   }
+  // The report's last refusal is the latest one that a policy was told of.
+  claim every pub method { @has_reported_refusals(old self) }
 
 pub fn Kernel.new(options: Options) -> Kernel {
   claim result.in_charge is none and every id: TaskId { result.status(id) == :exited }
