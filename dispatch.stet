@@ -38,7 +38,6 @@ simd fn Kernel.preempt<P: Policy>(edit self, edit installed: Installed<P>) {
 
   for core in 0..@cores.size {
     invariant @has_only_preempted(old self) and @has_only_stopped_when_told(old self)
-    invariant @has_reported_refusals(old self)
 
     id = @preemptible_task(core) else continue
     task = @running_task(id.slot)

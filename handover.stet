@@ -43,10 +43,13 @@ simd fn Kernel.hand_over_batch<P: Policy>(edit self, edit installed: Installed<P
   for done in 0..min(batch, @backlog) {
     // Without this, the proof takes a long search.
     invariant @has_handed_over(old self, done) and @line.passed == old @line.passed + done
-    invariant @has_told_policy(old self) and give_ticket.calls.size == done
-    invariant @has_reported_refusals(old self)
 
     @offer(@take_from_backlog(), edit installed)
+
+    // The rest of the backlog has only moved up.
+    prove every at in done + 1..old @backlog {
+      @in_backlog(at - (done + 1)) == (old self).in_backlog(at)
+    }
   }
 }
 

@@ -121,8 +121,10 @@ inline fn WaitLine.first_place(self) -> Place {
   block = @blocks.front
   place = Place { block, offset: Offset(lowest(@blocks.links[block].live)) }
 
-  // This place is some waiter's, and the first waiter's can't come before it.
+  // This place is some waiter's.
   prove @is_used(@waiters[0].place) and @is_used(place)
+
+  // The first waiter's can't come before it.
   prove not @is_before(@waiters[0].place, place)
   place
 }
