@@ -43,7 +43,7 @@ demo/main.stet is a longer example, with a policy of its own. To run it: `stet b
 
 **In your own policy, order tasks by when they began to wait,** which is `task.since`, as the supplied policies do. A handover gives you old tasks after newer ones, so a policy that runs them in the order that it was given them, as the demo's does, makes waits longer and may be thrown out. With 100,000 tasks, 64 cores and 1 ms slices, a swap took such a policy's longest wait from 1,562 ms to 1,952 ms with the default batch, and to 3,123 ms with a batch of 64.
 
-A swap to `RoundRobin` can also add a few slices to a wait, since each core prefers its own queue and a handover fills those unevenly. With 100,000 tasks on 4,096 cores, the longest went from 24 ms to 29 ms.
+A swap to `RoundRobin` can also make waits longer, since each core runs its own queue ahead of another's longer waiters, so leave some slack in the limit. The longest went from 3 ms to 5 ms with 2,000 tasks on 512 cores, and from 24 ms to 29 ms with 100,000 on 4,096.
 
 **Fallback.** When a task has waited longer than `wait_limit`, the tickets go stale in the same way, and the built-in policy keeps the tasks. Go on supplying the same policy, which is ignored, until you install another. Overload causes a fallback too, and a new policy gets no grace period, so let the waits come back under the limit before you try one.
 
