@@ -1,9 +1,7 @@
 # Notes
 
 ## Open questions
-- **May a swap to round robin make waits a little longer?** We assume so. Each core prefers its own
-  queue, so rule 7 doesn't cover it, and a limit with no slack can still throw it out. README.md has
-  the figures. Mending that would change its answers where `batch_size` is at least `core_count`.
+None.
 
 ## Rules that must always hold
 1. No task is lost or run twice: every runnable task belongs to exactly one policy or one core, at
@@ -21,6 +19,12 @@
    one that has waited longer is still to be handed over, whatever the options.
 8. After each call, the report's last refusal is the latest answer that was refused, with its policy,
    time, core and reason, just as that policy was told. For a choice, that's the core that asked.
+9. Everything is counted once. Each wait that ends, each preemption and each refusal goes on the card
+   of the term in which it happens, and no other. Busy, wasted and spare time add up to the term's
+   length times the cores, where that fits in a duration.
+10. A finished card never changes.
+11. A card's size, and the work of keeping, finishing or reading it, have a bound that doesn't depend
+    on the number of tasks or ticks.
 
 ## Other rules
 - Time passes only in `tick`, and the watch looks at the end of each, so starvation is noticed up to
@@ -48,3 +52,18 @@
   the tasks. A policy that's installed while tasks are overdue lasts one tick, unless it clears them.
 - Keeping each kernel's task ids and installed policies apart from another's is the caller's job.
 - A policy that panics or hangs does the same to its caller, with no fallback.
+- A swap to round robin may lengthen waits. Each core prefers its own queue, so rule 7 doesn't cover
+  it, and a limit with no slack can throw it out.
+- Every install and every fallback ends a term and begins the next. The tick that throws a policy out
+  belongs to that policy's term, and starvation under the built-in policy ends nothing.
+- A wait that began in an earlier term is inherited, even at the same instant. If its task blocks or
+  exits it's abandoned instead, and is in no group.
+- Of equal waits, a group's longest is the first to start. An earlier tick comes first even if it had
+  no length, and within a tick the lowest core does.
+- A preemption counts even if the task starts again in the same tick, after a wait of no length. A
+  running task that blocks or exits is neither a preemption nor an abandoned wait.
+- A percentile is never below the true one, more than an eighth above it, or above the longest wait.
+- A total that's too large for a duration stays at the longest duration. A mean comes from the true
+  total even then, and is rounded down to a microsecond.
+- An install's id finds just the term that the install began. No id finds the first term, or one that
+  a fallback began.
