@@ -4,7 +4,7 @@
 
 pub module
 
-part tasks, slots, policy, checks, dispatch, handover, watch, terms
+part tasks, slots, policy, checks, dispatch, handover, watch, waits, terms
 
 import ./growth { push_smoothly }
 import ./wait_line { Place, WaitLine, block_size }

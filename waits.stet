@@ -1,0 +1,72 @@
+// A summary of any number of waits, in a bounded space.
+//
+// Waits are counted in buckets, by the four leading bits of their length in microseconds. So each
+// length under 16 has its own bucket, and after that there are eight for each doubling.
+
+part of scheduling
+
+pub data Wait { task: TaskId, length: Span }
+
+pub type Waits {
+  pub readonly count: Int = 0,
+
+  // Of equal waits, this is the one whose task started first.
+  pub readonly longest: Wait? = none,
+
+  // This is exact, so that the mean is right even if the total is too large for a Duration.
+  total_micros: i128 = 0,
+
+  // How many waits each bucket has, as far as the longest wait's.
+  buckets: List<Int> = [],
+}
+
+pub Waits is Equal
+
+// A total that's too large for a Duration stays at the longest one.
+pub fn Waits.total(self) -> Duration { Int(min(@total_micros, end_of_time.micros())) * 1us }
+
+// Rounds down to a microsecond, and returns none if there are no waits.
+pub fn Waits.mean(self) -> Duration? {
+  if @count == 0 { none } else { Int(@total_micros / @count) * 1us }
+}
+
+// Estimates the shortest wait that at least this share of the waits don't exceed. The answer is
+// never below that, more than an eighth above it, or above the longest. It's none if there are no
+// waits, or the share isn't from 1 to 1,000.
+pub fn Waits.percentile(self, thousandths: Int) -> Duration? {
+  if not 1 <= thousandths <= 1000 { return none }
+  longest = try @longest
+  var seen = 0
+  for bucket, count in @buckets {
+    seen += count
+    if i128(seen) * 1000 >= i128(@count) * thousandths {
+      return min(top_of(bucket), longest.length.micros()) * 1us
+    }
+  }
+
+  panic("every wait is in a bucket")
+}
+
+inline fn Waits.add(edit self, wait: Wait) {
+  micros = wait.length.micros()
+  bucket = bucket_of(micros)
+  if not (@longest is some(longest) and wait.length <= longest.length) {
+    @longest = wait
+    @buckets.grow_to(bucket + 1, 0)
+  }
+
+  @count += 1
+  @total_micros += micros
+  @buckets[bucket] += 1
+}
+
+inline fn bucket_of(micros: Int) -> Int {
+  dropped_bits = 60 - (micros | 8).leading_zeros()
+  dropped_bits * 8 + (micros >> dropped_bits)
+}
+
+// The longest wait that a bucket can have, in microseconds.
+fn top_of(bucket: Int) -> Int {
+  dropped_bits = max(bucket / 8 - 1, 0)
+  ((bucket - dropped_bits * 8 + 1) << dropped_bits) - 1
+}
