@@ -96,6 +96,7 @@ pub fn Kernel.install<P: Policy>(edit self, take policy: P) -> Installed<P> {
 
   @last_policy += 1
   @put_in_charge(if P.is_built_in { none } else { @last_policy })
+  @begin_term(install_id: @last_policy, fallback: none)
   var installed = Installed { id: @last_policy, policy }
   installed.policy.start(@cores.size)
   installed

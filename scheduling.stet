@@ -4,7 +4,7 @@
 
 pub module
 
-part tasks, slots, policy, checks, dispatch, handover, watch, waits, terms
+part tasks, slots, policy, checks, dispatch, handover, watch, waits, scorecards, terms
 
 import ./growth { push_smoothly }
 import ./wait_line { Place, WaitLine, block_size }
@@ -14,6 +14,7 @@ const end_of_time = (1 << 60) * 1us
 const max_slots = 0xffff_ffff
 
 pub type Count = Int where it >= 1
+pub type CardCount = Int where it >= 0
 pub type Span = Duration where it >= 0s
 
 pub data Options {
@@ -27,6 +28,9 @@ pub data Options {
 
   // One call hands over this many tasks to a new policy, or one for each core if that's more.
   batch_size: Count = 256,
+
+  // How many finished scorecards are kept, besides the current one.
+  kept_cards: CardCount = 16,
 }
 
 // A mistake by the kernel's caller. A call that fails has changed nothing.
@@ -71,6 +75,7 @@ pub type Kernel {
   vacant: List<u32> = [],
   last_task_number: Int = 0,
   line: WaitLine = WaitLine(),
+  scorebook: Scorebook = Scorebook {},
 
   // How many tasks are still to be handed over. It's 0 while the built-in policy is in charge.
   backlog: Size = 0,

@@ -56,6 +56,7 @@ fn Kernel.watch(edit self) -> Starvation? {
 
   if @in_charge is not none {
     @put_in_charge(none)
+    @begin_term(install_id: none, fallback: starvation)
     @report.last_fallback = starvation
   }
 

@@ -1,6 +1,6 @@
 // Runs the kernel beside the plain one, under a policy whose answers are often wrong.
 import random
-import scheduling { Choice, Installed, Kernel, Options, TaskId, Ticket }
+import scheduling { Choice, Installed, Kernel, Options, TaskId, Ticket, Wait }
 import ./plain { PlainKernel }
 import ./puppet { Puppet }
 
@@ -38,6 +38,7 @@ test "the kernel agrees with the plain one, and every runnable task has one owne
     wait_limit: rng.below(40) * 1ms,
     time_slice: rng.below(4) * 1ms,
     batch_size: 1 + rng.below(3),
+    kept_cards: rng.below(4),
   }
 
   compare(options, rng, first_tasks: 0, steps: 150)
@@ -59,11 +60,13 @@ test "the kernel agrees with the plain one when its line has several blocks" (se
 fn compare(options: Options, rng: random.Rng, first_tasks: Size, steps: Size) {
   var kernel = Kernel(options)
   puppet = kernel.install(Puppet {})
-  var pair = Pair { kernel, puppet, plain: PlainKernel { options, in_charge: 1 }, rng }
+  var pair = Pair { kernel, puppet, plain: PlainKernel { options }, rng }
+  pair.plain.put_in_charge(1, install_id: 1)
   for _ in 0..first_tasks { pair.act(:spawn) }
   for _ in 0..steps {
     pair.act(actions[pair.rng.below(actions.size)])
     pair.expect_agreement()
+    pair.expect_same_cards()
     expect_one_owner(pair.kernel, pair.plain.tasks.map(task => task.id))
   }
 }
@@ -92,12 +95,9 @@ fn Pair.act(edit self, action: Action) {
     // The new puppet keeps the old one's records, so that they cover the whole run.
     :swap => {
       @puppet = @kernel.install(@puppet.policy)
-      @plain.put_in_charge(@puppet.id)
+      @plain.put_in_charge(@puppet.id, install_id: @puppet.id)
     }
-    :restore_built_in => {
-      _ = @kernel.install_built_in()
-      @plain.put_in_charge(none)
-    }
+    :restore_built_in => @plain.put_in_charge(none, install_id: @kernel.install_built_in().id)
     :aim => {
       @plain.placement = @rng.below(@plain.options.core_count + 2) - 1
       @puppet.policy.placement = @plain.placement
@@ -150,6 +150,25 @@ fn Pair.expect_agreement(self) {
   expect @kernel.report.refusal_count == @plain.refusals.size
   expect @kernel.report.last_refusal == @plain.refusals.last()
   expect @kernel.report.last_fallback == @plain.last_fallback
+}
+
+fn Pair.expect_same_cards(self) {
+  cards = @kernel.cards()
+  expect cards.size == min(@plain.terms.size, @plain.options.kept_cards + 1)
+  for at, card in cards {
+    expect card.term == @plain.terms.size - cards.size + at + 1
+    term = @plain.terms[card.term - 1]
+    expect (card.policy, card.install_id) == (term.policy, term.install_id)
+    expect (card.began, card.ended, card.ended_by) == (term.began, term.ended, term.ended_by)
+
+    left = if term.ended is none { @plain.waits() } else { term.left }
+    expect card.still_waiting == left.size and card.longest_waiter == first_longest(left)
+  }
+}
+
+fn first_longest(waits: [Wait]) -> Wait? {
+  longest = try waits.map(wait => wait.length).max()
+  waits.first_where(wait => wait.length == longest)
 }
 
 // Checks the tasks' account of who has them against the cores' and the counts, with no model.

@@ -1,6 +1,8 @@
 // A slow and obvious kernel, which keeps each task's owner in one list and searches it for
 // everything. It shares only data types with the package. Its caller gives the policy's answers.
-import scheduling { Choice, Fault, Options, Refusal, Starvation, Status, TaskId, Ticket, PolicyId }
+import scheduling {
+  Choice, Fault, Options, Refusal, Starvation, Status, TaskId, Ticket, PolicyId, Wait,
+}
 
 pub data PlainTask {
   id: TaskId,
@@ -8,6 +10,18 @@ pub data PlainTask {
   core: Int,
   since: Duration,
   cpu_time: Duration = 0s,
+}
+
+// All that happened in one term.
+pub data PlainTerm {
+  policy: PolicyId? = none,
+  install_id: PolicyId? = none,
+  began: Duration = 0s,
+  ended: Duration? = none,
+  ended_by: Starvation? = none,
+
+  // The waits that were still going on when it ended.
+  left: List<Wait> = [],
 }
 
 pub data PlainKernel {
@@ -21,6 +35,7 @@ pub data PlainKernel {
   withdrawn: List<Ticket> = [],
   refusals: List<Refusal> = [],
   last_fallback: Starvation? = none,
+  terms: List<PlainTerm> = [PlainTerm {}],
 
   // The policy's answer to where a task should go.
   placement: Int = 0,
@@ -40,7 +55,17 @@ pub fn PlainKernel.good_tickets(self) -> List<Ticket> {
   @tasks.filter_map(task => if task.status is :with_policy(ticket) { ticket } else { none })
 }
 
-pub fn PlainKernel.put_in_charge(edit self, policy: PolicyId?) {
+pub fn PlainKernel.waits(self) -> List<Wait> {
+  waiting = @tasks.filter(task => task.is_waiting())
+  waiting.map(task => Wait { task: task.id, length: @now - task.since })
+}
+
+fn PlainKernel.term(self) -> edit PlainTerm { @terms[@terms.size - 1] }
+
+pub fn PlainKernel.put_in_charge(edit self, policy: PolicyId?, install_id: PolicyId?) {
+  @term().ended = @now
+  @term().left = @waits()
+  @terms.push(PlainTerm { policy, install_id, began: @now })
   @in_charge = policy
   for edit task in @tasks {
     if task.is_waiting() { task.status = :with_built_in }
@@ -161,7 +186,11 @@ fn PlainKernel.watch(edit self) -> Starvation? {
     ticket: if worst.status is :with_policy(ticket) { ticket } else { none },
   }
 
-  if @in_charge is not none { @last_fallback = starvation }
-  @put_in_charge(none)
+  if @in_charge is not none {
+    @last_fallback = starvation
+    @term().ended_by = starvation
+    @put_in_charge(none, install_id: none)
+  }
+
   starvation
 }
