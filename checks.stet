@@ -87,6 +87,7 @@ fn Kernel.refuse<P: Policy>(edit self, core: Size, fault: Fault, edit installed:
   refusal = Refusal { policy: installed.id, at: @now, core, fault }
   @report.refusal_count += 1
   @report.last_refusal = refusal
+  @scorebook.current.refusals.add(fault)
   give_refusal(edit installed, refusal)
 }
 

@@ -67,6 +67,7 @@ inline fn Kernel.requeue<P: Policy>(
 
   @stop(id.slot, core)
   @begin_wait(id.slot)
+  @scorebook.current.preemptions += 1
   @offer(id.slot, edit installed)
 }
 
@@ -169,6 +170,7 @@ simd fn Kernel.end_time_slices(edit self) {
     if @now.micros() - @slots.all[id.slot].since.micros() >= @options.time_slice.micros() {
       @stop(id.slot, core)
       @begin_wait(id.slot)
+      @scorebook.current.preemptions += 1
     }
   }
 }

@@ -298,6 +298,7 @@ pub fn Kernel.tick<P: Policy>(
   if length > end_of_time - @now { fail :out_of_time }
 
   if @in_charge is none { @schedule_built_in() } else { @schedule(edit installed) }
+  @scorebook.current.core_time.add_tick(length, @cores, @line.size)
   @now += length
   @watch()
 }

@@ -14,10 +14,43 @@ pub data Scorecard {
   began: Span = 0s,
   ended: Duration? = none,
   ended_by: Starvation? = none,
+  core_time: CoreTime = CoreTime {},
+  preemptions: Int = 0,
+  refusals: RefusalCounts = RefusalCounts {},
 
   // These are as of the term's end, or as of now if it hasn't ended.
   still_waiting: Size = 0,
   longest_waiter: Wait? = none,
+}
+
+// Once a tick has filled its cores, those with a task are busy for its length. One idle core for
+// each waiting task is wasted, and any others are spare. A total that's too large for a Duration
+// stays at the longest one.
+pub data CoreTime { busy: Duration = 0s, wasted: Duration = 0s, spare: Duration = 0s }
+
+fn CoreTime.add_tick(edit self, length: Duration, cores: [Core], waiting: Size) {
+  idle = cores.count(core => core.running is none)
+  wasted = min(idle, waiting)
+  @busy += length * (cores.size - idle)
+  @wasted += length * wasted
+  @spare += length * (idle - wasted)
+}
+
+// How many answers were refused for each kind of Fault.
+pub data RefusalCounts {
+  no_such_core: Int = 0,
+  unknown_ticket: Int = 0,
+  stale_ticket: Int = 0,
+  wrong_core: Int = 0,
+}
+
+fn RefusalCounts.add(edit self, fault: Fault) {
+  match fault {
+    :no_such_core(_) => @no_such_core += 1
+    :unknown_ticket(_) => @unknown_ticket += 1
+    :stale_ticket(_) => @stale_ticket += 1
+    :wrong_core(_) => @wrong_core += 1
+  }
 }
 
 type Scorebook {

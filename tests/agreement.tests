@@ -1,6 +1,6 @@
 // Runs the kernel beside the plain one, under a policy whose answers are often wrong.
 import random
-import scheduling { Choice, Installed, Kernel, Options, TaskId, Ticket, Wait }
+import scheduling { Choice, Installed, Kernel, Options, RefusalCounts, TaskId, Ticket, Wait }
 import ./plain { PlainKernel }
 import ./puppet { Puppet }
 
@@ -160,6 +160,15 @@ fn Pair.expect_same_cards(self) {
     term = @plain.terms[card.term - 1]
     expect (card.policy, card.install_id) == (term.policy, term.install_id)
     expect (card.began, card.ended, card.ended_by) == (term.began, term.ended, term.ended_by)
+    expect card.core_time == term.core_time and card.preemptions == term.preemptions
+    expect card.core_time.busy + card.core_time.wasted + card.core_time.spare
+      == ((card.ended else @kernel.now) - card.began) * @kernel.cores.size
+    expect card.refusals == RefusalCounts {
+      no_such_core: term.faults.count(fault => fault is :no_such_core(_)),
+      unknown_ticket: term.faults.count(fault => fault is :unknown_ticket(_)),
+      stale_ticket: term.faults.count(fault => fault is :stale_ticket(_)),
+      wrong_core: term.faults.count(fault => fault is :wrong_core(_)),
+    }
 
     left = if term.ended is none { @plain.waits() } else { term.left }
     expect card.still_waiting == left.size and card.longest_waiter == first_longest(left)

@@ -1,7 +1,7 @@
 // A slow and obvious kernel, which keeps each task's owner in one list and searches it for
 // everything. It shares only data types with the package. Its caller gives the policy's answers.
 import scheduling {
-  Choice, Fault, Options, Refusal, Starvation, Status, TaskId, Ticket, PolicyId, Wait,
+  Choice, CoreTime, Fault, Options, Refusal, Starvation, Status, TaskId, Ticket, PolicyId, Wait,
 }
 
 pub data PlainTask {
@@ -19,6 +19,9 @@ pub data PlainTerm {
   began: Duration = 0s,
   ended: Duration? = none,
   ended_by: Starvation? = none,
+  core_time: CoreTime = CoreTime {},
+  preemptions: Int = 0,
+  faults: List<Fault> = [],
 
   // The waits that were still going on when it ended.
   left: List<Wait> = [],
@@ -137,6 +140,7 @@ pub fn PlainKernel.tick(
     if (if @in_charge is none { @now >= @task(id).since + @options.time_slice } else { preempts }) {
       @block(id)
       @wake(id)
+      @term().preemptions += 1
     }
   }
 
@@ -145,6 +149,17 @@ pub fn PlainKernel.tick(
     chosen = if @in_charge is none { none } else { @accept(core, choose(self, core)) }
     id = chosen else @tasks.first_where(task => task.status == :with_built_in)?.id else continue
     @task(id) = PlainTask { ..@task(id), status: :running(core), core, since: @now }
+  }
+
+  var unserved = @waits()
+  for core in 0..@options.core_count {
+    if @running_on(core) is not none {
+      @term().core_time.busy += length
+    } else if unserved.pop() is not none {
+      @term().core_time.wasted += length
+    } else {
+      @term().core_time.spare += length
+    }
   }
 
   @now += length
@@ -173,6 +188,7 @@ fn PlainKernel.accept(edit self, core: Size, choice: Choice) -> TaskId? {
 fn PlainKernel.refuse(edit self, core: Size, fault: Fault) {
   policy = @in_charge else panic("only the policy in charge is asked anything")
   @refusals.push(Refusal { policy, at: @now, core, fault })
+  @term().faults.push(fault)
 }
 
 fn PlainKernel.watch(edit self) -> Starvation? {
