@@ -5,19 +5,17 @@ import ./bits { all_bits }
 import ./growth { push_smoothly }
 
 // `live` is for the line to use. It's here so that one fetch gets all that's known of a block.
-pub data Links { live: u32 = all_bits, previous: u32 = 0, next: u32 = 0 }
-
-// Ranks give the blocks' order, and only exist in proofs. A new block's is higher than any other.
-spec data Rank { is_listed: Bool, value: Int }
+// `rank` counts the blocks that were added before this one, so it gives their order.
+pub data Links { live: u32 = all_bits, previous: u32 = 0, next: u32 = 0, rank: Int = 0 }
 
 pub type Blocks {
   pub readonly links: List<Links> = [Links {}],
   pub readonly front: u32 = 0,
   pub readonly back: u32 = 0,
   spare: List<u32> = [],
-  ranks: ProofOnly<List<Rank>> = proof_only([Rank { is_listed: true, value: 0 }]),
+  is_listed: ProofOnly<List<Bool>> = proof_only([true]),
 }
-  claim @ranks.size == @links.size
+  claim @is_listed.size == @links.size
   claim @has(@front) and @has(@back)
   claim every block: u32 {
     if @has(block) { @rank(@front) <= @rank(block) <= @rank(@back) }
@@ -51,10 +49,10 @@ pub type Blocks {
     every i in 0..j { @spare[i] != @spare[j] }
   }
 
-pub spec fn Blocks.has(self, block: u32) -> Bool { block < @ranks.size and @ranks[block].is_listed }
+pub spec fn Blocks.has(self, block: u32) -> Bool { block < @is_listed.size and @is_listed[block] }
 
 pub spec fn Blocks.rank(self, block: u32) -> Int {
-  if block < @ranks.size { @ranks[block].value } else { 0 }
+  if block < @links.size { @links[block].rank } else { 0 }
 }
 
 // Whether the block is as it was in `before`, apart from its links.
@@ -75,18 +73,21 @@ pub inline fn Blocks.set_live(edit self, block: u32, live: u32) { @links[block].
 
 // Adds a block at the back, with all of its bits set.
 pub inline fn Blocks.add(edit self) {
-  claim not (old self).has(@back) and @rank(@back) > @rank(old @back)
+  claim not (old self).has(@back) and @rank(@back) == @rank(old @back) + 1
   claim @links[@back].live == all_bits and @front == old @front
   claim every other: u32 { other == @back or @keeps(old self, other) }
   claim @links.size == max(old @links.size, @back + 1) and @back <= old @links.size
 
   block = @spare.pop() else u32(@links.size)
-  spec rank = Rank { is_listed: true, value: @ranks[@back].value + 1 }
-  @ranks = proof_only(
-    if block == @ranks.size { @ranks + [rank] } else { @ranks.with_item_at(block, rank) }
+  @is_listed = proof_only(
+    if block == @is_listed.size {
+      @is_listed + [true]
+    } else {
+      @is_listed.with_item_at(block, true)
+    }
   )
-  if block == @links.size { push_smoothly(edit @links, Links {}, item_bytes: 12) }
-  @links[block] = Links { previous: @back }
+  if block == @links.size { push_smoothly(edit @links, Links {}, item_bytes: 24) }
+  @links[block] = Links { previous: @back, rank: @links[@back].rank + 1 }
   @links[@back].next = block
   @back = block
 }
@@ -102,6 +103,6 @@ pub inline fn Blocks.remove(edit self, block: u32) -> u32 {
   if block == @front { @front = next } else { @links[previous].next = next }
   @links[next].previous = previous
   @spare.push(block)
-  @ranks = proof_only(@ranks.with_item_at(block, Rank { ..@ranks[block], is_listed: false }))
+  @is_listed = proof_only(@is_listed.with_item_at(block, false))
   next
 }

@@ -129,6 +129,17 @@ inline fn WaitLine.first_place(self) -> Place {
   place
 }
 
+// How many times a task has joined the line.
+pub fn WaitLine.arrivals(self) -> Int {
+  @arrivals_before(Place { block: @blocks.back, offset: @filled })
+}
+
+// How many of those came before the task at this place. If that task leaves, the answer is still
+// right until the next `push`.
+pub inline fn WaitLine.arrivals_before(self, place: Place) -> Int {
+  @blocks.links[place.block].rank * block_size + place.offset
+}
+
 // Adds a slot at the back.
 pub inline fn WaitLine.push(edit self, slot: u32) -> Place {
   claim @waiters == old @waiters + [Waiter { slot, place: result }] and @passed == old @passed

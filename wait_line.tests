@@ -9,15 +9,17 @@ fn WaitLine.list(take self) -> List<u32> {
 // steps or rewinds, or the first task leaves.
 fn expect_agreement(slots: [u32]) {
   var line = WaitLine(), places = Map<u32, Place>()
-  var model = List<u32>(), passed = 0, peak = 0
+  var model = List<u32>(), passed = 0, peak = 0, arrivals = List<u32>()
   for index, slot in slots {
     if model.find(slot) is some(at) {
       line.remove(places[slot])
+      expect line.arrivals_before(places[slot]) == arrivals.find_last_where(other => other == slot)
       model.remove(at)
       if at < passed { passed -= 1 }
     } else {
       places[slot] = line.push(slot)
       model.push(slot)
+      arrivals.push(slot)
     }
 
     peak = max(peak, model.size)
@@ -34,6 +36,7 @@ fn expect_agreement(slots: [u32]) {
     }
 
     expect (copy line).list() == model and line.first() == model.first()
+    expect line.arrivals() == arrivals.size
   }
 
   // Empty blocks are used again, so the line's memory doesn't grow with time.
