@@ -70,7 +70,7 @@ inline fn Kernel.carry_out_choice(edit self, core: Size, choice: Choice) -> Faul
   if choice is :run(_) and queued_on != core { return :wrong_core(ticket) }
   place = @slots.place(slot)
   @cores[queued_on].queued -= 1
-  start(edit @slots, slot, edit @cores, core, @now)
+  start(edit @slots, slot, edit @cores, core, @now, @line, edit @scorebook)
   @line.remove(place)
   none
 }

@@ -147,7 +147,7 @@ fn Kernel.fill_from_backlog(edit self, core: Size) {
   @backlog -= 1
   slot = @line.step(later => @slots.all.prefetch(later))
   @line.remove(@slots.place(slot))
-  start(edit @slots, slot, edit @cores, core, @now)
+  start(edit @slots, slot, edit @cores, core, @now, @line, edit @scorebook)
 }
 
 fn Kernel.schedule_built_in(edit self) {
@@ -196,7 +196,7 @@ inline fn Kernel.start_longest_waiter(edit self, core: Size) {
   claim @has_only_started(old self)
 
   slot = @line.pop_first(later => @slots.all.prefetch(later)) else panic("a task is waiting")
-  start(edit @slots, slot, edit @cores, core, @now)
+  start(edit @slots, slot, edit @cores, core, @now, @line, edit @scorebook)
 }
 
 // Whether every core but this one is running what it was before.

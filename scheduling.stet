@@ -29,6 +29,9 @@ pub data Options {
   // One call hands over this many tasks to a new policy, or one for each core if that's more.
   batch_size: Count = 256,
 
+  // A scorecard counts a wait as urgent if its task's priority number is at most this.
+  urgent_priority: Int = 0,
+
   // How many finished scorecards are kept, besides the current one.
   kept_cards: CardCount = 16,
 }
@@ -75,7 +78,7 @@ pub type Kernel {
   vacant: List<u32> = [],
   last_task_number: Int = 0,
   line: WaitLine = WaitLine(),
-  scorebook: Scorebook = Scorebook {},
+  scorebook: Scorebook,
 
   // How many tasks are still to be handed over. It's 0 while the built-in policy is in charge.
   backlog: Size = 0,
@@ -163,7 +166,8 @@ pub type Kernel {
 pub fn Kernel.new(options: Options) -> Kernel {
   claim result.in_charge is none and every id: TaskId { result.status(id) == :exited }
 
-  Kernel { options, cores: List.filled(options.core_count, Core {}) }
+  scorebook = Scorebook { urgent_priority: options.urgent_priority }
+  Kernel { options, cores: List.filled(options.core_count, Core {}), scorebook }
 }
 
 // Adds a runnable task.

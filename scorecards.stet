@@ -18,6 +18,15 @@ pub data Scorecard {
   preemptions: Int = 0,
   refusals: RefusalCounts = RefusalCounts {},
 
+  // The waits that ended in this term because their tasks started. One that began in an earlier
+  // term is inherited, and any other is urgent or ordinary by the option `urgent_priority`.
+  inherited: Waits = Waits {},
+  urgent: Waits = Waits {},
+  ordinary: Waits = Waits {},
+
+  // How many waits ended because their tasks blocked or exited.
+  abandoned: Int = 0,
+
   // These are as of the term's end, or as of now if it hasn't ended.
   still_waiting: Size = 0,
   longest_waiter: Wait? = none,
@@ -54,14 +63,34 @@ fn RefusalCounts.add(edit self, fault: Fault) {
 }
 
 type Scorebook {
+  urgent_priority: Int,
+
   // Who's still waiting is only filled in when this card is read or finished.
   current: Scorecard = Scorecard { term: 1 },
   finished: Deque<Scorecard> = Deque(),
+
+  // How many waits began before the current term. The time can't say which those are, since
+  // several terms can share an instant.
+  earlier_arrivals: Int = 0,
+}
+
+// Counts a wait whose task is starting. `arrivals_before` is how many waits began before it did.
+inline fn Scorebook.add_wait(edit self, wait: Wait, priority: Int, arrivals_before: Int) {
+  edit group = if arrivals_before < @earlier_arrivals {
+    @current.inherited
+  } else if priority <= @urgent_priority {
+    @current.urgent
+  } else {
+    @current.ordinary
+  }
+
+  group.add(wait)
 }
 
 // Returns the card of the term that hasn't ended, as of now.
 pub fn Kernel.current_card(self) -> Scorecard {
-  Scorecard { ..@scorebook.current, still_waiting: @line.size, longest_waiter: @longest_waiter() }
+  longest_waiter = @line.first().map(slot => @slots.wait(slot, @now))
+  Scorecard { ..@scorebook.current, still_waiting: @line.size, longest_waiter }
 }
 
 // Returns the finished cards that are kept, oldest first, and then the current one.
@@ -79,11 +108,6 @@ pub fn Kernel.card_for(self, id: PolicyId) -> Scorecard? {
   none
 }
 
-fn Kernel.longest_waiter(self) -> Wait? {
-  slot = try @line.first()
-  Wait { task: @slots.id(slot), length: @now - @slots.all[slot].since }
-}
-
 // Finishes the current card, and starts one for the policy that has just been put in charge.
 fn Kernel.begin_term(edit self, install_id: PolicyId?, fallback: Starvation?) {
   next = Scorecard {
@@ -96,4 +120,5 @@ fn Kernel.begin_term(edit self, install_id: PolicyId?, fallback: Starvation?) {
   @scorebook.finished.push_back(Scorecard { ..@current_card(), ended: @now, ended_by: fallback })
   if @scorebook.finished.size > @options.kept_cards { @scorebook.finished.pop_front() }
   @scorebook.current = next
+  @scorebook.earlier_arrivals = @line.arrivals()
 }

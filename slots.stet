@@ -53,6 +53,11 @@ inline fn Slots.place(self, slot: u32) -> Place {
   Place { block: @all[slot].block, offset: @all[slot].state }
 }
 
+// A waiting task's wait so far.
+inline fn Slots.wait(self, slot: u32, now: Span) -> Wait {
+  Wait { task: @id(slot), length: now - @all[slot].since }
+}
+
 inline fn Slots.core(self, slot: u32) -> Size {
   core = @all[slot].core
   if core == wide_core { @wide_cores[slot] } else { core }

@@ -13,7 +13,7 @@ TaskId is Shown {
 pub data Task {
   id: TaskId,
 
-  // This is for policies to interpret. The kernel ignores it.
+  // This is for policies to interpret. The kernel only uses it to group waits on scorecards.
   priority: Int,
 
   // The core that it's on, or was last on. New tasks are dealt out to the cores in turn.
@@ -100,10 +100,20 @@ inline fn Kernel.begin_wait(edit self, slot: u32) {
   if @in_charge is not none { waiter.ticket = next_ticket(edit @last_ticket) }
 }
 
-// Puts a waiting task on an idle core. The caller takes it out of the line.
-inline fn start(edit slots: Slots, slot: u32, edit cores: List<Core>, core: Size, now: Span) {
+// Puts a waiting task on an idle core, and counts its wait. The caller takes it out of the line.
+inline fn start(
+  edit slots: Slots,
+  slot: u32,
+  edit cores: List<Core>,
+  core: Size,
+  now: Span,
+  line: WaitLine,
+  edit scorebook: Scorebook,
+) {
   require slots.all[slot].is_waiting(), cores[core].running is none
 
+  wait = slots.wait(slot, now)
+  scorebook.add_wait(wait, slots.priority(slot), line.arrivals_before(slots.place(slot)))
   slots.all[slot].state = running
   slots.all[slot].since = now
   cores[core].running = slots.id(slot)
@@ -139,5 +149,6 @@ inline fn Kernel.suspend<P: Policy>(edit self, slot: u32, edit installed: Instal
     @slots.all[slot].state = blocked
     @slots.all[slot].since = @now
     @line.remove(place)
+    @scorebook.current.abandoned += 1
   }
 }

@@ -1,6 +1,6 @@
 // Runs the kernel beside the plain one, under a policy whose answers are often wrong.
 import random
-import scheduling { Choice, Installed, Kernel, Options, RefusalCounts, TaskId, Ticket, Wait }
+import scheduling { Choice, Installed, Kernel, Options, RefusalCounts, TaskId, Ticket, Wait, Waits }
 import ./plain { PlainKernel }
 import ./puppet { Puppet }
 
@@ -29,6 +29,9 @@ const actions: List<Action> = [
   :aim,
 ]
 
+// Some of these are too wide for a task's slot.
+const priorities: List<Int> = [-1000, -1, 0, 1, 1000]
+
 type Pair { kernel: Kernel, puppet: Installed<Puppet>, plain: PlainKernel, rng: random.Rng }
 
 test "the kernel agrees with the plain one, and every runnable task has one owner" (seed: Int) {
@@ -38,6 +41,7 @@ test "the kernel agrees with the plain one, and every runnable task has one owne
     wait_limit: rng.below(40) * 1ms,
     time_slice: rng.below(4) * 1ms,
     batch_size: 1 + rng.below(3),
+    urgent_priority: priorities[rng.below(priorities.size)],
     kept_cards: rng.below(4),
   }
 
@@ -73,7 +77,10 @@ fn compare(options: Options, rng: random.Rng, first_tasks: Size, steps: Size) {
 
 fn Pair.act(edit self, action: Action) {
   match action {
-    :spawn => @plain.spawn(@kernel.spawn(edit @puppet))
+    :spawn => {
+      priority = priorities[@rng.below(priorities.size)]
+      @plain.spawn(@kernel.spawn(edit @puppet, priority), priority)
+    }
     :wake => if @live_task() is some(id) {
       @kernel.wake(id, edit @puppet)
       @plain.wake(id)
@@ -170,9 +177,19 @@ fn Pair.expect_same_cards(self) {
       wrong_core: term.faults.count(fault => fault is :wrong_core(_)),
     }
 
+    expect_summary(card.inherited, term.inherited)
+    expect_summary(card.urgent, term.urgent)
+    expect_summary(card.ordinary, term.ordinary)
+    expect card.abandoned == term.abandoned
+
     left = if term.ended is none { @plain.waits() } else { term.left }
     expect card.still_waiting == left.size and card.longest_waiter == first_longest(left)
   }
+}
+
+fn expect_summary(summary: Waits, waits: [Wait]) {
+  expect summary.count == waits.size and summary.total() == waits.sum(wait => wait.length)
+  expect summary.longest == first_longest(waits)
 }
 
 fn first_longest(waits: [Wait]) -> Wait? {

@@ -10,6 +10,10 @@ pub data PlainTask {
   core: Int,
   since: Duration,
   cpu_time: Duration = 0s,
+  priority: Int,
+
+  // The number of the term in which it last became runnable.
+  woken_in: Int = 0,
 }
 
 // All that happened in one term.
@@ -22,6 +26,10 @@ pub data PlainTerm {
   core_time: CoreTime = CoreTime {},
   preemptions: Int = 0,
   faults: List<Fault> = [],
+  inherited: List<Wait> = [],
+  urgent: List<Wait> = [],
+  ordinary: List<Wait> = [],
+  abandoned: Int = 0,
 
   // The waits that were still going on when it ended.
   left: List<Wait> = [],
@@ -75,12 +83,13 @@ pub fn PlainKernel.put_in_charge(edit self, policy: PolicyId?, install_id: Polic
   }
 }
 
-pub fn PlainKernel.spawn(edit self, id: TaskId) {
+pub fn PlainKernel.spawn(edit self, id: TaskId, priority: Int) {
   @tasks.push(PlainTask {
     id,
     status: :blocked,
     core: @tasks.size % @options.core_count,
     since: @now,
+    priority,
   })
 
   @wake(id)
@@ -88,7 +97,7 @@ pub fn PlainKernel.spawn(edit self, id: TaskId) {
 
 pub fn PlainKernel.wake(edit self, id: TaskId) {
   if @task(id).status != :blocked { return }
-  woken = PlainTask { ..@task(id), status: :with_built_in, since: @now }
+  woken = PlainTask { ..@task(id), status: :with_built_in, since: @now, woken_in: @terms.size }
   @tasks.retain(task => task.id != id)
   @tasks.push(woken)
   if @in_charge is not none { @give_to_policy(id) }
@@ -97,6 +106,7 @@ pub fn PlainKernel.wake(edit self, id: TaskId) {
 pub fn PlainKernel.block(edit self, id: TaskId) {
   if @task(id).status == :blocked { return }
   if @task(id).status is :with_policy(ticket) { @withdrawn.push(ticket) }
+  if @task(id).is_waiting() { @term().abandoned += 1 }
   @task(id).status = :blocked
   @task(id).since = @now
 }
@@ -148,6 +158,7 @@ pub fn PlainKernel.tick(
     if @running_on(core) is not none { continue }
     chosen = if @in_charge is none { none } else { @accept(core, choose(self, core)) }
     id = chosen else @tasks.first_where(task => task.status == :with_built_in)?.id else continue
+    @record_wait(id)
     @task(id) = PlainTask { ..@task(id), status: :running(core), core, since: @now }
   }
 
@@ -168,6 +179,17 @@ pub fn PlainKernel.tick(
   }
 
   @watch()
+}
+
+fn PlainKernel.record_wait(edit self, id: TaskId) {
+  wait = Wait { task: id, length: @now - @task(id).since }
+  if @task(id).woken_in != @terms.size {
+    @term().inherited.push(wait)
+  } else if @task(id).priority > @options.urgent_priority {
+    @term().ordinary.push(wait)
+  } else {
+    @term().urgent.push(wait)
+  }
 }
 
 fn PlainKernel.accept(edit self, core: Size, choice: Choice) -> TaskId? {
