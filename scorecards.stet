@@ -32,6 +32,24 @@ pub data Scorecard {
   longest_waiter: Wait? = none,
 }
 
+Scorecard is Shown {
+  fn text(self) -> Text {
+    policy = if @policy is some(id) { "policy {id}" } else { "the built-in policy" }
+    period = if @ended is some(ended) { "from {@began} to {ended}" } else { "since {@began}" }
+    cause = if @ended_by is some(starvation) { ", when {starvation.task} starved" } else { "" }
+    longest = if @longest_waiter is some(wait) { ", longest {wait}" } else { "" }
+    [
+      "Term {@term}: {policy}, {period}{cause}",
+      "  core time: {@core_time.busy} busy, {@core_time.wasted} wasted, {@core_time.spare} spare",
+      "  preemptions: {@preemptions}, refusals: {@refusals}",
+      "  inherited: {@inherited}",
+      "  urgent: {@urgent}",
+      "  ordinary: {@ordinary}",
+      "  abandoned: {@abandoned}, still waiting: {@still_waiting}{longest}",
+    ].join("\n")
+  }
+}
+
 // Once a tick has filled its cores, those with a task are busy for its length. One idle core for
 // each waiting task is wasted, and any others are spare. A total that's too large for a Duration
 // stays at the longest one.
@@ -51,6 +69,18 @@ pub data RefusalCounts {
   unknown_ticket: Int = 0,
   stale_ticket: Int = 0,
   wrong_core: Int = 0,
+}
+
+RefusalCounts is Shown {
+  fn text(self) -> Text {
+    reasons = [
+      (@no_such_core, "a core that doesn't exist"),
+      (@unknown_ticket, "a ticket that was never issued"),
+      (@stale_ticket, "a stale ticket"),
+      (@wrong_core, "the wrong core"),
+    ].filter_map(((count, reason)) => if count > 0 { "{count} for {reason}" } else { none })
+    if reasons.is_empty() { "0" } else { reasons.join(", ") }
+  }
 }
 
 fn RefusalCounts.add(edit self, fault: Fault) {

@@ -7,6 +7,10 @@ part of scheduling
 
 pub data Wait { task: TaskId, length: Span }
 
+Wait is Shown {
+  fn text(self) -> Text { "{@length} ({@task})" }
+}
+
 pub type Waits {
   pub readonly count: Int = 0,
 
@@ -21,6 +25,15 @@ pub type Waits {
 }
 
 pub Waits is Equal
+
+Waits is Shown {
+  fn text(self) -> Text {
+    figures = (@mean(), @percentile(500), @percentile(990), @longest)
+    (some(mean), some(median), some(high), some(longest)) = figures else return "no waits"
+    "{@count.with_noun("wait", "waits")}, mean {mean}, median {median}, 99th percentile {high}, "
+      + "longest {longest}"
+  }
+}
 
 // A total that's too large for a Duration stays at the longest one.
 pub fn Waits.total(self) -> Duration { Int(min(@total_micros, end_of_time.micros())) * 1us }

@@ -56,4 +56,6 @@ fn main() {
   kernel.exit(canceled, edit forgetful)
   Console.print("Policy {forgetful.id}, our own, overlooks that {canceled} was canceled")
   serve(edit kernel, edit forgetful)
+
+  for card in kernel.cards() { Console.print("\n{card}") }
 }

@@ -187,3 +187,24 @@ test "core time that's too large for a duration stays at the longest one" {
     expect kernel.current_card().core_time == CoreTime { busy, spare: longest_duration }
   }
 }
+
+test "a card prints each reason for its refusals" {
+  refusals = RefusalCounts { no_such_core: 1, unknown_ticket: 2, stale_ticket: 3, wrong_core: 4 }
+  expect "{Scorecard { term: 1, refusals }}".lines()[2]
+    == "  preemptions: 0, refusals: 1 for a core that doesn't exist, "
+      + "2 for a ticket that was never issued, 3 for a stale ticket, 4 for the wrong core"
+}
+
+test "waits as long as the clock allows can be counted and printed" {
+  var kernel = Kernel(Options { core_count: 16, wait_limit: longest_duration })
+  var idler = kernel.install(Puppet {})
+  for _ in 0..16 { _ = kernel.spawn(edit idler) }
+  kernel.tick(longest_duration, edit idler)
+  var restored = kernel.install_built_in()
+  kernel.tick(0s, edit restored)
+
+  card = kernel.current_card()
+  expect tally(card.inherited) == (16, longest_duration)
+  expect "{card}".contains("16 waits, mean {longest_duration}, median {longest_duration}")
+  expect kernel.card_for(idler.id)?.core_time == CoreTime { wasted: longest_duration }
+}
