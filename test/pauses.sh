@@ -55,6 +55,23 @@ check 'wake' "$block" 'kernel.wake(task, edit policy); kernel.task(task)?.core =
 check 'wake on a wide core' "$block; policy.policy.placement = 65536" \
   'kernel.wake(task, edit policy); kernel.task(task)?.core == 65536' 65537
 
+# A card takes no more work to keep, finish or read after more tasks, ticks or terms.
+current='kernel.current_card().urgent.count > 0'
+list='kernel.cards().size > 1'
+lookup='kernel.card_for(policy.id) is not none'
+percentile='kernel.current_card().urgent.percentile(990) == 1ms'
+aged='var (kernel, policy) = aged(each(1024, 4096))'
+
+check 'read the current card' "$tick" "$current"
+check 'list the cards' "$tick" "$list"
+check 'look up a finished card' "$tick; $restore" "$lookup"
+compare 'tick after many ticks' "$aged" "$tick" 1
+compare 'finish a card after many ticks' "$aged" 'kernel.install_built_in().id > policy.id' 1
+compare 'read the current card after many ticks' "$aged" "$current" 1
+compare 'list the cards after many ticks' "$aged; $restore" "$list" 1
+compare 'look up a finished card after many ticks' "$aged; $restore" "$lookup" 1
+compare 'read a percentile after many ticks' "$aged" "$percentile" 1
+
 # Four times the cores may take five times the work, which leaves room for a heap or a sorted map.
 for policy in 'built_in()' 'RoundRobin(1ms)' 'StrictPriority(1ms)'; do
   for load in idle light lopsided busy; do

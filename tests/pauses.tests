@@ -28,6 +28,17 @@ pub fn crowded(task_count: Size, core_count: Size = 4) -> (Kernel, Installed<Min
   (kernel, policy, last)
 }
 
+// Returns a kernel that has counted a wait on each core in each of this many ticks, with as many
+// finished terms before them.
+pub fn aged(tick_count: Size) -> (Kernel, Installed<NoPolicy>) {
+  var kernel = Kernel(Options { core_count: 2, wait_limit: 1s, time_slice: 1ms })
+  for _ in 0..tick_count { _ = kernel.install_built_in() }
+  var policy = kernel.install_built_in()
+  for priority in 0..4 { _ = kernel.spawn(edit policy, priority) }
+  for _ in 0..tick_count { kernel.tick(1ms, edit policy) }
+  (kernel, policy)
+}
+
 pub type Load = idle | light | lopsided | busy
 
 // Returns a kernel whose next tick has to find work for every core.
