@@ -53,6 +53,7 @@ inline fn Kernel.carry_out_choice(edit self, core: Size, choice: Choice) -> Faul
   }
 
   claim @keeps_other_cores(old self, core)
+  claim @line.passed >= old @line.passed - 1
 
   // Whatever the policy says, it can't start a task that's running, blocked, gone or not its own.
   claim every id: TaskId {

@@ -4,7 +4,7 @@
 
 pub module
 
-part tasks, slots, policy, checks, dispatch, handover, watch, waits, scorecards, terms
+part tasks, slots, policy, checks, dispatch, handover, watch, waits, waits_proved, scorecards, terms
 
 import ./growth { push_smoothly }
 import ./wait_line { Place, WaitLine, block_size }

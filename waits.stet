@@ -2,8 +2,14 @@
 //
 // Waits are counted in buckets, by the four leading bits of their length in microseconds. So each
 // length under 16 has its own bucket, and after that there are eight for each doubling.
+// waits_proved.stet proves that this gives close enough percentiles.
 
 part of scheduling
+
+// The last of these has the longest Duration.
+const max_buckets = 465
+
+type Micros = Int where 0 <= it <= 1 << 60
 
 pub data Wait { task: TaskId, length: Span }
 
@@ -23,6 +29,8 @@ pub type Waits {
   // How many waits each bucket has, as far as the longest wait's.
   buckets: List<Int> = [],
 }
+  claim @buckets.size <= max_buckets
+  claim @count >= 0 and (@longest is none) == (@count == 0)
 
 pub Waits is Equal
 
@@ -47,10 +55,21 @@ pub fn Waits.mean(self) -> Duration? {
 // never below that, more than an eighth above it, or above the longest. It's none if there are no
 // waits, or the share isn't from 1 to 1,000.
 pub fn Waits.percentile(self, thousandths: Int) -> Duration? {
+  claim (result is not none) == (@longest is not none and 1 <= thousandths <= 1000)
+  claim if result is some(answer) and @longest is some(wait) {
+    any bucket in 0..@buckets.size {
+      @reaches_share_at(bucket, thousandths)
+        and answer.micros() == min(top_of(bucket), wait.length.micros())
+    }
+  }
+
   if not 1 <= thousandths <= 1000 { return none }
   longest = try @longest
   var seen = 0
   for bucket, count in @buckets {
+    invariant seen == @buckets[..bucket].sum()
+    invariant seen * 1000 < @count * thousandths
+
     seen += count
     if i128(seen) * 1000 >= i128(@count) * thousandths {
       return min(top_of(bucket), longest.length.micros()) * 1us
@@ -73,7 +92,9 @@ inline fn Waits.add(edit self, wait: Wait) {
   @buckets[bucket] += 1
 }
 
-inline fn bucket_of(micros: Int) -> Int {
+inline fn bucket_of(micros: Micros) -> Int {
+  claim 0 <= result < max_buckets
+
   dropped_bits = 60 - (micros | 8).leading_zeros()
   dropped_bits * 8 + (micros >> dropped_bits)
 }
