@@ -54,6 +54,7 @@ inline fn Kernel.carry_out_choice(edit self, core: Size, choice: Choice) -> Faul
 
   claim @keeps_other_cores(old self, core)
   claim @line.passed >= old @line.passed - 1
+  claim @has_counted_turns(old self)
 
   // Whatever the policy says, it can't start a task that's running, blocked, gone or not its own.
   claim every id: TaskId {

@@ -12,6 +12,7 @@ fn Kernel.schedule<P: Policy>(edit self, edit installed: Installed<P>) {
   claim every core in 0..@cores.size { @has_asked_for(core) }
   claim @has_only_stopped_when_told(old self)
   claim @has_advanced_handover(old self)
+  claim @has_counted_turns(old self) and @has_counted_refusals(old self)
   claim every at in 0..old @backlog {
     status = @status((old self).in_backlog(at))
     if at >= @full_batch() { status is not :with_policy(_) } else { status != :with_built_in }
@@ -33,6 +34,7 @@ simd fn Kernel.preempt<P: Policy>(edit self, edit installed: Installed<P>) {
   require @in_charge is not none
   claim @has_only_preempted(old self) and @has_only_stopped_when_told(old self)
   claim @line.passed == old @line.passed
+  claim @has_counted_turns(old self) and @has_counted_refusals(old self)
   claim @has_reported_refusals(old self)
   claim @has_told_policy(old self) and give_ticket.calls.size == @last_ticket - old @last_ticket
 
@@ -62,6 +64,7 @@ inline fn Kernel.requeue<P: Policy>(
 ) {
   proved require @in_charge is not none and @cores.get(core)?.running == id
   claim @has_just_queued(id) and @keeps_all_but(old self, id)
+  claim @has_counted_turns(old self) and @has_counted_refusals(old self)
   claim @has_reported_refusals(old self)
   claim @has_told_policy(old self) and give_ticket.calls.size == @last_ticket - old @last_ticket
 
@@ -78,6 +81,7 @@ simd fn Kernel.fill_idle_cores<P: Policy>(edit self, edit installed: Installed<P
   claim @has_started_backlog_in_order(old self)
   claim every core in 0..@cores.size { @has_asked_for(core) }
   claim @backlog <= old @backlog and (@backlog == 0 or not @has_idle_core())
+  claim @has_counted_turns(old self) and @has_counted_refusals(old self)
   claim @has_reported_refusals(old self)
   claim @has_only_started(old self)
 
@@ -107,6 +111,8 @@ proof fn policy_has_front_of_line(kernel: Kernel) {
 
 // Finds a task for an idle core.
 inline fn Kernel.fill<P: Policy>(edit self, core: Size, edit installed: Installed<P>) {
+  proved require core < @cores.size
+
   // A handover never leaves a policy with no choice but to start a task out of turn.
   proved require @backlog == 0 or @policy_has_longest_waiter()
   claim @has_only_started(old self)
@@ -121,6 +127,7 @@ inline fn Kernel.fill<P: Policy>(edit self, core: Size, edit installed: Installe
   claim @backlog <= old @backlog and (@backlog == 0 or @cores[core].running is not none)
   claim @keeps_other_cores(old self, core)
   claim @line.passed >= old @line.passed - 1
+  claim @has_counted_turns(old self) and @has_counted_refusals(old self)
 
   choice = ask_to_pick(edit installed, core, @cores)
   if installed.policy.slot_to_prefetch(core) is some(slot) { @slots.all.prefetch(slot) }
@@ -137,6 +144,8 @@ inline fn Kernel.fill<P: Policy>(edit self, core: Size, edit installed: Installe
 // since that policy would be left holding a stale ticket through no fault of its own.
 fn Kernel.fill_from_backlog(edit self, core: Size) {
   proved require @backlog > 0
+  claim @backlog == old @backlog - 1 and @line.passed == old @line.passed
+  claim @has_counted_turns(old self)
   claim @cores[core].running is some(id)
     and (old self).status(id) == :with_built_in
     and @keeps_all_but(old self, id)
@@ -152,6 +161,7 @@ fn Kernel.fill_from_backlog(edit self, core: Size) {
 
 fn Kernel.schedule_built_in(edit self) {
   proved require @in_charge is none
+  claim @has_counted_turns(old self)
   claim @has_started_in_order(old self)
   claim every id: TaskId { @carries_over(old self, id) }
   claim if @has_idle_core() {
@@ -164,6 +174,7 @@ fn Kernel.schedule_built_in(edit self) {
 
 simd fn Kernel.end_time_slices(edit self) {
   claim @has_only_preempted(old self)
+  claim @has_counted_turns(old self)
 
   for core in 0..@cores.size {
     id = @preemptible_task(core) else continue
@@ -180,6 +191,7 @@ simd fn Kernel.fill_from_line(edit self) {
   proved require @in_charge is none
   claim @has_started_in_order(old self)
   claim @line.size == 0 or not @has_idle_core()
+  claim @has_counted_turns(old self)
   claim @has_only_started(old self)
 
   for core in 0..@cores.size {

@@ -34,6 +34,7 @@ pub fn Kernel.hand_over<P: Policy>(edit self, edit installed: Installed<P>) fail
 simd fn Kernel.hand_over_batch<P: Policy>(edit self, edit installed: Installed<P>) {
   claim @has_handed_over(old self, min(@full_batch(), old @backlog))
   claim @backlog == 0 or @line.passed >= @cores.size
+  claim @has_counted_turns(old self) and @has_counted_refusals(old self)
   claim @has_reported_refusals(old self)
   claim @has_told_policy(old self) and give_ticket.calls.size == @last_ticket - old @last_ticket
 
@@ -57,6 +58,7 @@ simd fn Kernel.hand_over_batch<P: Policy>(edit self, edit installed: Installed<P
 inline fn Kernel.take_from_backlog(edit self) -> u32 {
   proved require @backlog > 0
   claim @slots.id(result) == (old self).in_backlog(0)
+  claim @line.passed == old @line.passed + 1
   claim @has_handed_over(old self, 1) and @keeps_all_but(old self, @slots.id(result))
 
   @backlog -= 1
@@ -95,6 +97,7 @@ inline fn Kernel.offer<P: Policy>(edit self, slot: u32, edit installed: Installe
     and @slots.all[slot].ticket == (old @slots).all[slot].ticket
     and @slots.all[slot].since == (old @slots).all[slot].since
   claim give_ticket.calls.size == 1
+  claim @has_counted_turns(old self) and @has_counted_refusals(old self)
   claim @has_reported_refusals(old self)
   claim any give_ticket(_, ticket, task) returned _ {
     ticket == Ticket { number: @slots.all[slot].ticket, task: @slots.id(slot) }

@@ -90,6 +90,7 @@ pub fn Kernel.install<P: Policy>(edit self, take policy: P) -> Installed<P> {
   }
 
   claim @has_only_voided_tickets(old self)
+  claim @terms_since(old self) == 1 and @has_counted_turns(old self)
 
   // No earlier policy has this id, so none can be supplied in this one's place.
   claim old @last_policy < result.id <= @last_policy
@@ -106,6 +107,7 @@ pub fn Kernel.install<P: Policy>(edit self, take policy: P) -> Installed<P> {
 // the calls that take a policy.
 pub fn Kernel.install_built_in(edit self) -> Installed<NoPolicy> {
   claim @in_charge is none and @has_only_voided_tickets(old self)
+  claim @terms_since(old self) == 1 and @has_counted_turns(old self)
   claim old @last_policy < result.id <= @last_policy
 
   @install(NoPolicy {})

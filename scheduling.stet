@@ -162,6 +162,14 @@ pub type Kernel {
   }
   // The report's last refusal is the latest one that a policy was told of.
   claim every pub method { @has_reported_refusals(old self) }
+  // Only an install or a fallback ends a term.
+  claim every pub method except [tick, install, install_built_in] { @terms_since(old self) == 0 }
+  // The latest finished cards are kept, and they never change.
+  claim @scorebook.finished.size == min(@scorebook.current.term - 1, @options.kept_cards)
+  claim every pub method { @keeps_finished_cards(old self) }
+  // All core time is counted once, and so is each refusal.
+  claim @scorebook.current.adds_up(@now, @options.core_count)
+  claim every pub method { @has_counted_refusals(old self) }
 
 pub fn Kernel.new(options: Options) -> Kernel {
   claim result.in_charge is none and every id: TaskId { result.status(id) == :exited }
@@ -208,6 +216,7 @@ pub fn Kernel.wake<P: Policy>(edit self, id: TaskId, edit installed: Installed<P
 pub fn Kernel.block<P: Policy>(edit self, id: TaskId, edit installed: Installed<P>) fails Error {
   claim fails == (not (old self).accepts(old installed.id) or (old self).status(id) == :exited)
   claim if succeeds { @status(id) == :blocked and @keeps_all_but(old self, id) }
+  claim if succeeds { @has_only_abandoned(old self, id) }
   claim if succeeds and (old self).status(id) is :with_policy(ticket) {
     take_ticket_back(ticket: ticket) called
   }
@@ -221,6 +230,7 @@ pub fn Kernel.block<P: Policy>(edit self, id: TaskId, edit installed: Installed<
 pub fn Kernel.exit<P: Policy>(edit self, id: TaskId, edit installed: Installed<P>) fails Error {
   claim fails == (not (old self).accepts(old installed.id) or (old self).status(id) == :exited)
   claim if succeeds { @status(id) == :exited and @keeps_all_but(old self, id) }
+  claim if succeeds { @has_only_abandoned(old self, id) }
   claim if succeeds and (old self).status(id) is :with_policy(ticket) {
     take_ticket_back(ticket: ticket) called
   }
@@ -280,6 +290,10 @@ pub fn Kernel.tick<P: Policy>(
         or (old @in_charge is not none and @latest_ticket(id) > old @last_void_ticket)
     }
   }
+
+  // Its starts and preemptions go on the card of the term that it began in, even if it ends that.
+  claim @has_counted_turns(old self)
+  claim @terms_since(old self) == Int(@in_charge != old @in_charge)
 
   // A policy is thrown out exactly when some task has waited past the limit.
   claim if succeeds and result is none {

@@ -125,6 +125,11 @@ pub fn Kernel.current_card(self) -> Scorecard {
 
 // Returns the finished cards that are kept, oldest first, and then the current one.
 pub fn Kernel.cards(self) -> List<Scorecard> {
+  spec term = @scorebook.current.term
+
+  claim result.size == min(term, @options.kept_cards + 1)
+  claim every at in 0..result.size - 1 { @card_of(term - (result.size - 1 - at)) == result[at] }
+
   @scorebook.finished.map(card => card) + [@current_card()]
 }
 
@@ -140,6 +145,12 @@ pub fn Kernel.card_for(self, id: PolicyId) -> Scorecard? {
 
 // Finishes the current card, and starts one for the policy that has just been put in charge.
 fn Kernel.begin_term(edit self, install_id: PolicyId?, fallback: Starvation?) {
+  claim @terms_since(old self) == 1 and @keeps_finished_cards(old self)
+  claim @has_counted_turns(old self) and @has_counted_refusals(old self)
+  claim if @card_of(old @scorebook.current.term) is some(card) {
+    card.ended == @now and card.adds_up(@now, @options.core_count)
+  }
+
   next = Scorecard {
     term: @scorebook.current.term + 1,
     policy: @in_charge,

@@ -15,7 +15,7 @@ internal fn summary_of(waits: [Wait]) -> Waits {
   summary
 }
 
-proof fn percentile_is_close(summary: Waits, waits: [Wait], thousandths: Int) {
+internal proof fn percentile_is_close(summary: Waits, waits: [Wait], thousandths: Int) {
   require summary.summarizes(waits)
   claim if summary.percentile(thousandths) is some(answer) {
     is_close(waits, thousandths, answer.micros()) and any wait in waits { answer <= wait.length }
