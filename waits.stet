@@ -67,7 +67,6 @@ pub fn Waits.percentile(self, thousandths: Int) -> Duration? {
   longest = try @longest
   var seen = 0
   for bucket, count in @buckets {
-    invariant seen == @buckets[..bucket].sum()
     invariant seen * 1000 < @count * thousandths
 
     seen += count

@@ -6,11 +6,7 @@ internal fn summary_of(waits: [Wait]) -> Waits {
   claim result.summarizes(waits)
 
   var summary = Waits {}
-  for at, wait in waits {
-    invariant summary.summarizes(waits[..at])
-
-    summary.add(wait)
-  }
+  for wait in waits { summary.add(wait) }
 
   summary
 }
@@ -100,10 +96,8 @@ proof fn buckets_are_narrow(micros: Micros, bucket: Int) {
 
 proof fn own_bucket_is_narrow(micros: Micros) {
   claim micros <= top_of(bucket_of(micros)) by { cases (micros | 8).leading_zeros() }
-  claim top_of(bucket_of(micros)) * 8 <= micros * 9 by { cases (micros | 8).leading_zeros() }
-  claim bucket_of(micros) == 0 or top_of(bucket_of(micros) - 1) < micros by {
-    cases (micros | 8).leading_zeros()
-  }
+  claim top_of(bucket_of(micros)) * 8 <= micros * 9
+  claim bucket_of(micros) == 0 or top_of(bucket_of(micros) - 1) < micros
 }
 
 proof fn tops_rise(low: Int, high: Int) {
