@@ -97,7 +97,9 @@ type Scorebook {
 
   // Who's still waiting is only filled in when this card is read or finished.
   current: Scorecard = Scorecard { term: 1 },
-  finished: Deque<Scorecard> = Deque(),
+
+  // These are behind pointers, so that a long history can grow without a long pause.
+  finished: Deque<Frozen<Scorecard>> = Deque(),
 
   // How many waits began before the current term. The time can't say which those are, since
   // several terms can share an instant.
@@ -158,7 +160,8 @@ fn Kernel.begin_term(edit self, install_id: PolicyId?, fallback: Starvation?) {
     began: @now,
   }
 
-  @scorebook.finished.push_back(Scorecard { ..@current_card(), ended: @now, ended_by: fallback })
+  finished = Scorecard { ..@current_card(), ended: @now, ended_by: fallback }
+  @scorebook.finished.push_back(Frozen.of(finished))
   if @scorebook.finished.size > @options.kept_cards { @scorebook.finished.pop_front() }
   @scorebook.current = next
   @scorebook.earlier_arrivals = @line.arrivals()
