@@ -1,5 +1,5 @@
 # scheduling
-A kernel core that swaps scheduling policies while tasks keep running. It owns simulated tasks and cores, and asks a policy that you supply with each call where to queue work and what to run. It checks every answer, and falls back to a built-in policy when a task starves.
+A kernel core that swaps scheduling policies while tasks keep running. It owns simulated tasks and cores, and asks a policy that you supply with each call where to queue work and what to run. It checks every answer, and falls back to a built-in policy when a task starves. It keeps a scorecard for each policy that you try.
 
 Add it with `stet add DIR acme/scheduling`, where DIR is this folder and `acme` is a scope of your choice.
 
@@ -23,7 +23,7 @@ fn main() {
 ```
 This prints `at 151ms, task 2 had waited 51ms, so the built-in policy took over from policy 2`.
 
-demo/main.stet is a longer example, with a policy of its own. To run it: `stet build demo/main.stet -o tmp/demo && tmp/demo`.
+demo/main.stet is a longer example, with a policy of its own, and ends by printing its cards. To run it: `stet build demo/main.stet -o tmp/demo && tmp/demo`.
 
 ## Calls
 | Call | What it does |
@@ -35,6 +35,37 @@ demo/main.stet is a longer example, with a policy of its own. To run it: `stet b
 | `hand_over(…)` | Hands over one more batch, to finish sooner. `handover_left()` counts what remains. |
 | `status(id)`, `task(id)`, `cores` | Say who has a task, how long it has run, and what each core is running. |
 | `in_charge`, `report` | Say which policy is in charge, and give the last fallback and the last refused answer. |
+| `cards()`, `card_for(id)`, `current_card()` | Give the scorecards that are kept, oldest first, or the one for an install's id, or the one that hasn't ended. |
+
+## Comparing two policies
+A *term* is one stretch in charge. Each install and each fallback begins one, and each term has a card. To compare the two policies above, add this to the end of `main`:
+```stet
+  for id in [fair.id, strict.id] {
+    if kernel.card_for(id) is some(card) { Console.print("{card}") }
+  }
+```
+```text
+Term 2: policy 1, from 0s to 100ms
+  core time: 100ms busy, 0s wasted, 0s spare
+  preemptions: 49, refusals: 0
+  inherited: no waits
+  urgent: 25 waits, mean 1.92ms, median 2ms, 99th percentile 2ms, longest 2ms (task 1)
+  ordinary: 25 waits, mean 2ms, median 2ms, 99th percentile 2ms, longest 2ms (task 2)
+  abandoned: 0, still waiting: 1, longest 2ms (task 1)
+Term 3: policy 2, from 100ms to 151ms, when task 2 starved
+  core time: 51ms busy, 0s wasted, 0s spare
+  preemptions: 26, refusals: 0
+  inherited: 1 wait, mean 2ms, median 2ms, 99th percentile 2ms, longest 2ms (task 1)
+  urgent: 25 waits, mean 0s, median 0s, 99th percentile 0s, longest 0s (task 1)
+  ordinary: no waits
+  abandoned: 0, still waiting: 1, longest 51ms (task 2)
+```
+Strict priority cut the urgent task's waits from 2 ms to nothing, but never ran the other. A wait only joins a group when its task starts, so look at who's still waiting too.
+
+- **Core time** is *busy* with a task, *wasted* if the core idles while there's a waiting task for it, and otherwise *spare*.
+- **A wait** is *inherited* if it began in an earlier term. Otherwise it's *urgent* if its task's priority number is at most the option `urgent_priority`, 0 by default, and else *ordinary*. It's *abandoned* if the task blocks or exits first.
+- **In code,** each figure is a field of `Scorecard`, in scorecards.stet. Each group has `count`, `longest`, `total()`, `mean()` and `percentile(thousandths)`, as in `card.urgent.percentile(990)`. A percentile can be up to an eighth too high, so don't choose a policy on a smaller difference.
+- **The history** has the latest 16 finished cards, or as many as the option `kept_cards` says. After that, `card_for` gives none.
 
 ## How it works
 **Tickets.** A policy implements the trait in policy.stet. It gets a numbered ticket for each task that's queued, and returns one to run that task. The kernel refuses a ticket that's used, withdrawn, made up or from before a swap, one that's for another core unless the policy says `steal`, and a placement on a core that doesn't exist.
@@ -52,23 +83,25 @@ The kernel checks a policy's answers, and doesn't sandbox its code. A policy tha
 **More than one kernel.** It's your job to keep each kernel's task ids and installed policies apart from another's, or a copy's. Every kernel numbers them in the same way, so it accepts another's whenever the numbers match. A mixed-up id can wake, block or end the wrong task. A mixed-up policy is given tickets that the one in charge never sees, so their tasks can starve and a good policy be thrown out.
 
 ## Speed
-bench/busy_server.stet runs 100,000 tasks on 64 cores for 600,000 ticks, while they block, wake, exit and spawn, and swaps policies every 2,000 ticks. On one shared machine that takes 2.1 s and 9 MB in all. The longest call takes about 25 µs, apart from the machine's own pauses, which can be far longer.
+bench/busy_server.stet runs 100,000 tasks on 64 cores for 600,000 ticks, while they block, wake, exit and spawn, and swaps policies every 2,000 ticks. On one shared machine that takes 2.3 s and 9 MB in all. The longest call takes about 25 µs, apart from the machine's own pauses, which can be far longer.
+
+Keeping scorecards adds about 11% to that time (8% to 15%, over 23 runs with them and without), which is about 6 ns for each task that starts, and 0.1 MB. A card holds at most 12 KB of figures. Listing or searching the history takes time in step with the cards that are kept. With 100,000 of them, `cards()` takes 0.3 s, `card_for` 35 ms, and the rare install that grows the history 3 ms.
 
 bench/main.stet keeps 64 cores busy, with batches of 256. These are its times on that machine, including the policy's own work. Dropping an old policy frees its queues, which isn't counted.
 
 | Call | 100,000 waiting | 1,000,000 waiting |
 |-|-|-|
-| `install` | 1 µs | 1 µs |
-| `spawn`, worst | 30 µs | 2 ms |
-| `tick` under the built-in policy, median | under 1 µs | under 1 µs |
-| `tick` during a handover, median | 6 µs | 9 µs |
-| `tick` during a handover, worst | 60 µs | 0.2 ms |
-| `tick` that falls back | 2 µs | 3 µs |
+| `install` | 5 µs | 4 µs |
+| `spawn`, worst | 40 µs | 2 ms |
+| `tick` under the built-in policy, median | 1 µs | 2 µs |
+| `tick` during a handover, median | 10 µs | 16 µs |
+| `tick` during a handover, worst | 0.1 ms | 0.3 ms |
+| `tick` that falls back | 7 µs | 8 µs |
 
 A policy with many tasks runs faster if it implements `slot_to_prefetch`, which is optional. `StrictPriority` is fastest with up to 64 different priorities, and keeps any others in a sorted map. Both supplied policies can pause for longer when many tasks leave the middle of one long queue: up to about 0.1 ms with 100,000 in it, and 0.7 ms with 1,000,000.
 
 ## What's proved
-These hold for every call that returns, under a policy whose answers could be anything. The claims are on `Kernel` and its calls, in the terms of terms.stet, and a few more are in proved.stet. A program that imports the package proves some of them again for its own policies, which takes about half a minute the first time.
+These hold for every call that returns, under a policy whose answers could be anything. The claims are on `Kernel` and its calls, in the terms of terms.stet, and a few more are in proved.stet and waits_proved.stet. A program that imports the package proves some of them again for its own policies, which takes about half a minute the first time.
 
 **No task is lost or run twice.**
 - Every runnable task is on one core, or with the policy in charge, or with the built-in policy. A task counts as running on a core exactly when that core is running it.
@@ -93,6 +126,13 @@ These hold for every call that returns, under a policy whose answers could be an
 - Whenever the policy is asked to pick during a handover, it has a task that has waited at least as long as any that's still to be handed over, whatever the options. So it never has to start a task ahead of one of those.
 - No core is idle for a tick while a task is still to be handed over, or is waiting under the built-in policy.
 
+**Scorecards add up, and a finished one never changes.**
+- Each install and each fallback ends one term, and nothing else does. `cards()` lists the latest finished cards, up to `kept_cards`, and no call changes one of those.
+- After each call, and when it's finished, the current card's busy, wasted and spare time add up to its term's length times the cores, where that fits in a duration.
+- The card that's current when a call begins gains as many refusals as the report does. In a tick, the preemptions that it gains, less the waits that join its groups, are the change in the number of waiting tasks.
+- `block` and `exit` count one abandoned wait if the task was waiting, and count nothing else.
+- For any waits that are added to a group, its count and its longest length are right, and it needs at most 465 counters. A percentile is never below the true one, more than an eighth above it, or above the longest. It's none just for an empty group, or a share that isn't from 1 to 1,000.
+
 **Where the proofs stop.**
 - They don't limit a call's work or time, or show that it never panics.
 - They take `status` as the meaning of who has a task. They see what a policy is told and what it answers through five one-line functions in policy.stet, which are only tested.
@@ -100,13 +140,15 @@ These hold for every call that returns, under a policy whose answers could be an
 
 ## What's only tested
 - That the kernel's own work in a call doesn't grow with the number of tasks. test/pauses.sh counts the work of an install, a fallback and each other call that changes the kernel, with 1,024 tasks and with 60,000, and fails if it's any more with the second. The rare call that grows a list is only timed, by the benchmarks.
+- That keeping, finishing or reading a card takes no more work after more tasks or ticks. The same script counts it.
 - That a tick's work keeps in step with the number of cores, under each supplied policy. The same script counts it.
 - Each task's priority and CPU time, each core's `queued`, and the rest of what a policy is shown.
 - That a tick queues a task where the policy placed it, and that the policy is told of each answer that's refused and no other, with the right reason. The policy, time and core in the refusal of a placement, and the ticket in a `Starvation`.
 - When the built-in policy ends a time slice, and that an exited task's id never refers to a task again.
 - That no task starts ahead of one that's still to be handed over, under `StrictPriority` with equal priorities.
+- The rest of a card: its policy, dates and starvation, that it starts empty, how core time is split, the exact count of preemptions, each refusal's reason, each wait's length and group, ties, `total()`, `mean()` and who's still waiting. So are `card_for`, `current_card` and printing.
 - The two supplied policies and their queues, and that round robin evens its queues out.
 
-The kernel is compared with a plain version on random calls, under a policy that often answers wrongly, and each supplied policy is compared with a plain version too. test/full_size.sh swaps and falls back with 100,000 tasks waiting, and test/busy_server.sh checks the busy server's results against those of the untuned code.
+The kernel and its cards are compared with a plain version on random calls, under a policy that often answers wrongly, and each supplied policy is compared with a plain version too. test/full_size.sh swaps and falls back with 100,000 tasks waiting, and test/busy_server.sh checks the busy server's results against those of the untuned code.
 
 At run time, the kernel also checks that each task it starts is waiting, and that the core is idle. It panics if an index is out of range or a count overflows.
