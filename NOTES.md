@@ -8,7 +8,8 @@ None.
    every point of a handover.
 2. A policy's invalid choice is never carried out.
 3. When a task waits past the limit, the built-in policy takes over and the report names that task.
-   Swapping policies never restarts a task's wait, and nor does a turn in which no time passes.
+   Swapping policies never restarts a task's wait, and nor does a change of priority or a turn in
+   which no time passes.
 4. A policy is never thrown out while every task is within the limit.
 5. Tasks keep running during a swap: it stops no running task, and no core idles while a task is
    still to be handed over.
@@ -25,6 +26,10 @@ None.
 10. A finished card never changes.
 11. A card's size, and the work of keeping, finishing or reading it, have a bound that doesn't depend
     on the number of tasks or ticks.
+12. After a change of priority, the caller and every policy see that task with its new priority, until
+    it's changed again. No other task's priority changes.
+13. A change of priority starts and stops no task, and causes no refusal for a policy that forgets each
+    ticket that's withdrawn.
 
 ## Other rules
 - Time passes only in `tick`, and the watch looks at the end of each, so starvation is noticed up to
@@ -67,3 +72,10 @@ None.
   total even then, and is rounded down to a microsecond.
 - An install's id finds just the term that the install began. No id finds the first term, or one that
   a fallback began.
+- A wait goes on through a change of priority, so it isn't abandoned, and an inherited one stays
+  inherited. Any other is urgent or ordinary by the priority that its task has when it starts.
+- Under strict priority, a queued task whose priority is changed gets the turn of a task spawned at
+  that moment. So during a handover it's also behind its equals that are handed over later, unless
+  they began to wait at that very moment. The next policy to be installed goes by its whole wait.
+- Under round robin, a queued task whose priority is changed keeps its place by waiting time. Its new
+  ticket puts it behind any on its core that began to wait at the same instant.
