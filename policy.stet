@@ -2,8 +2,9 @@
 
 part of scheduling
 
-// The right to run one waiting task, once. A ticket is good until its task starts, blocks or exits,
-// or its policy is replaced. Tickets are numbered from 1, and no number is used twice.
+// The right to run one waiting task, once. A ticket is good until its task starts, blocks, exits or
+// gets a new priority, or its policy is replaced. Tickets are numbered from 1, and no number is
+// used twice.
 pub data Ticket { number: Int, task: TaskId }
 
 // `run` is for a task that's queued on the core that asked, and `steal` for one on any core.
@@ -24,7 +25,8 @@ pub trait Policy {
   // old tasks after newer ones, so order them by `task.since`.
   enqueue(edit self, ticket: Ticket, task: Task)
 
-  // Takes a ticket back, because its task has blocked or exited while it was queued.
+  // Takes a ticket back, because its task has blocked, exited or been given a new priority while it
+  // was queued. The task is shown as it was when it was queued.
   withdraw(edit self, ticket: Ticket, task: Task)
 
   // Says what an idle core should run.

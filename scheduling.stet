@@ -242,6 +242,29 @@ pub fn Kernel.exit<P: Policy>(edit self, id: TaskId, edit installed: Installed<P
   push_smoothly(edit @vacant, slot, item_bytes: 4)
 }
 
+// Gives a task a new priority. If the policy in charge has the task, its ticket is withdrawn, and
+// it's given the next one for the same core's queue. The task's wait goes on, or else frequent
+// changes would hide starvation. It does nothing to a task that has this priority already.
+pub fn Kernel.set_priority<P: Policy>(
+  edit self,
+  id: TaskId,
+  edit installed: Installed<P>,
+  priority: Int,
+) fails Error {
+  @check_supplied(installed.id)
+  slot = @slot_of(id)
+  if @slots.priority(slot) == priority { return }
+
+  before = @slots.task(slot)
+  @slots.set_priority(slot, priority)
+  withdrawn = @ticket_for(slot) else return
+  take_ticket_back(edit installed, withdrawn, before)
+
+  ticket = Ticket { number: next_ticket(edit @last_ticket), task: id }
+  @slots.all[slot].ticket = ticket.number
+  give_ticket(edit installed, ticket, @slots.task(slot))
+}
+
 // Hands over a batch, decides what each core runs, and then lets `length` pass. Afterward, `cores`
 // has the tasks that ran for that time. If a task has now waited past the limit, the built-in
 // policy takes over, and the result names that task.

@@ -1,10 +1,20 @@
 // Runs the kernel beside the plain one, under a policy whose answers are often wrong.
 import random
 import scheduling { Choice, Installed, Kernel, Options, RefusalCounts, TaskId, Ticket, Wait, Waits }
-import ./plain { PlainKernel }
+import ./plain { PlainKernel, PlainTask }
 import ./puppet { Puppet }
 
-type Action = spawn | wake | block | exit | tick | hand_over | swap | restore_built_in | aim
+type Action =
+  | spawn
+  | wake
+  | block
+  | exit
+  | set_priority
+  | tick
+  | hand_over
+  | swap
+  | restore_built_in
+  | aim
 
 // An action is as likely as the number of times that it's listed.
 const actions: List<Action> = [
@@ -17,6 +27,8 @@ const actions: List<Action> = [
   :block,
   :block,
   :exit,
+  :set_priority,
+  :set_priority,
   :tick,
   :tick,
   :tick,
@@ -68,8 +80,11 @@ fn compare(options: Options, rng: random.Rng, first_tasks: Size, steps: Size) {
   pair.plain.put_in_charge(1, install_id: 1)
   for _ in 0..first_tasks { pair.act(:spawn) }
   for _ in 0..steps {
+    before = pair.plain.tasks
+    pair.puppet.policy.shown.clear()
     pair.act(actions[pair.rng.below(actions.size)])
     pair.expect_agreement()
+    pair.expect_priorities_shown(before)
     pair.expect_same_cards()
     expect_one_owner(pair.kernel, pair.plain.tasks.map(task => task.id))
   }
@@ -92,6 +107,11 @@ fn Pair.act(edit self, action: Action) {
     :exit => if @live_task() is some(id) {
       @kernel.exit(id, edit @puppet)
       @plain.exit(id)
+    }
+    :set_priority => if @live_task() is some(id) {
+      priority = priorities[@rng.below(priorities.size)]
+      @kernel.set_priority(id, edit @puppet, priority)
+      @plain.set_priority(id, priority)
     }
     :tick => @tick()
     :hand_over => {
@@ -149,6 +169,7 @@ fn Pair.expect_agreement(self) {
     expect @kernel.status(task.id) == task.status
     if @kernel.task(task.id) is some(real) {
       expect (real.core, real.since, real.cpu_time) == (task.core, task.since, task.cpu_time)
+      expect real.priority == task.priority
     }
   }
 
@@ -157,6 +178,14 @@ fn Pair.expect_agreement(self) {
   expect @kernel.report.refusal_count == @plain.refusals.size
   expect @kernel.report.last_refusal == @plain.refusals.last()
   expect @kernel.report.last_fallback == @plain.last_fallback
+}
+
+// A ticket is withdrawn with the priority from before the call, and all else shows the latest.
+fn Pair.expect_priorities_shown(self, before: [PlainTask]) {
+  for (question, shown) in @puppet.policy.shown {
+    tasks = if question == "withdraw" { before } else { @plain.tasks[..] }
+    expect tasks.first_where(task => task.id == shown.id)?.priority == shown.priority
+  }
 }
 
 fn Pair.expect_same_cards(self) {

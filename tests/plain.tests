@@ -116,6 +116,15 @@ pub fn PlainKernel.exit(edit self, id: TaskId) {
   @task(id).status = :exited
 }
 
+pub fn PlainKernel.set_priority(edit self, id: TaskId, priority: Int) {
+  if @task(id).priority == priority { return }
+  @task(id).priority = priority
+  if @task(id).status is :with_policy(ticket) {
+    @withdrawn.push(ticket)
+    @issue_ticket(id)
+  }
+}
+
 fn PlainKernel.give_to_policy(edit self, id: TaskId) {
   if 0 <= @placement < @options.core_count {
     @task(id).core = @placement
@@ -123,6 +132,10 @@ fn PlainKernel.give_to_policy(edit self, id: TaskId) {
     @refuse(@task(id).core, :no_such_core(@placement))
   }
 
+  @issue_ticket(id)
+}
+
+fn PlainKernel.issue_ticket(edit self, id: TaskId) {
   ticket = Ticket { number: @issued.size + 1, task: id }
   @issued.push(ticket)
   @task(id).status = :with_policy(ticket)
