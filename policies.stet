@@ -3,8 +3,9 @@
 
 pub module
 
+import sorted { SortedMap }
 import ./ranked_queue { RankedQueue }
-import ./scheduling { Choice, Core, Policy, Task, Ticket }
+import ./scheduling { Choice, Core, Policy, Span, Task, Ticket }
 import ./ticket_queue { TicketQueue }
 
 // Gives each core a queue, whose tasks take turns. A core with an empty queue steals from the
@@ -80,31 +81,68 @@ fn RoundRobin.busiest(edit self, cores: [Core]) -> Size {
 }
 
 // Gives each free core the task with the lowest priority number, wherever it's queued. Equals take
-// turns. Enough urgent work starves everything else, until the kernel falls back.
-pub type StrictPriority { time_slice: Duration, queue: RankedQueue }
+// turns, and a queued task whose priority is changed takes its turn as a newcomer. Enough urgent
+// work starves everything else, until the kernel falls back.
+pub type StrictPriority {
+  time_slice: Duration,
+  queue: RankedQueue,
+
+  // The latest time that it has heard of, so no task in the queue has a later turn.
+  clock: Span = 0s,
+  last_withdrawal: Withdrawal? = none,
+
+  // For each queued ticket that came from a change, the time that it has in place of `task.since`.
+  changed_at: SortedMap<Int, Span> = SortedMap(),
+}
+
+type Withdrawal { ticket: Ticket, priority: Int }
 
 pub fn StrictPriority.new(time_slice: Duration) -> StrictPriority {
   StrictPriority { time_slice, queue: RankedQueue() }
 }
 
 pub StrictPriority is Policy {
-  fn start(edit self, _core_count: Size) { @queue = RankedQueue() }
+  fn start(edit self, _core_count: Size) { self = StrictPriority(@time_slice) }
   fn place(edit self, task: Task, _cores: [Core]) -> Int { task.core }
 
   inline fn enqueue(edit self, ticket: Ticket, task: Task) {
-    @queue.add(task.priority, ticket, task.since)
+    @clock = max(@clock, task.since)
+    var since = task.since
+    if since < @clock and @comes_from_change(ticket, task.priority) {
+      since = @clock
+      _ = @changed_at.put(ticket.number, since)
+    }
+
+    @queue.add(task.priority, ticket, since)
   }
 
   inline fn withdraw(edit self, ticket: Ticket, task: Task) {
-    @queue.remove(task.priority, ticket.number, task.since)
+    @queue.remove(task.priority, ticket.number, @forget_change(ticket) else task.since)
+    @last_withdrawal = Withdrawal { ticket, priority: task.priority }
   }
 
+  fn priority_changed(edit self, _ticket: Ticket, now: Span) { @clock = now }
+
   inline fn pick(edit self, _core: Size, _cores: [Core]) -> Choice {
-    if @queue.pop() is some(ticket) { :steal(ticket) } else { :idle }
+    ticket = @queue.pop() else return :idle
+    _ = @forget_change(ticket)
+    :steal(ticket)
   }
 
   fn should_preempt(edit self, _task: Task, ran: Duration) -> Bool { ran >= @time_slice }
 
   // The cores pick one after another from the same queue, so the next task would come too late.
   fn slot_to_prefetch(self, _core: Size) -> u32? { @queue.later_slot() }
+}
+
+// This doesn't rely on `priority_changed`, since a policy that wraps this one may not pass that on.
+inline fn StrictPriority.comes_from_change(self, ticket: Ticket, priority: Int) -> Bool {
+  @last_withdrawal is some(last)
+    and last.ticket.task == ticket.task
+    and last.ticket.number != ticket.number
+    and last.priority != priority
+}
+
+inline fn StrictPriority.forget_change(edit self, ticket: Ticket) -> Span? {
+  if @changed_at.is_empty() { none } else { @changed_at.remove(ticket.number) }
 }

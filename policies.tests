@@ -69,6 +69,21 @@ test "strict priority starves a task, which runs once the built-in policy has ta
   expect kernel.status(starved) == :running(0)
 }
 
+test "strict priority keeps nothing of a change once the task has started or left" {
+  var kernel = Kernel(Options { core_count: 1, wait_limit: 1s })
+  var strict = kernel.install(StrictPriority(1ms))
+  tasks = List.filled_by(3, _ => kernel.spawn(edit strict, priority: 5))
+  kernel.tick(1ms, edit strict)
+  for priority in 0..3 {
+    for id in tasks { kernel.set_priority(id, edit strict, priority) }
+  }
+
+  expect strict.policy.changed_at.size == 2
+  kernel.exit(tasks[1], edit strict)
+  kernel.tick(1ms, edit strict)
+  expect strict.policy.changed_at.is_empty()
+}
+
 type Supplied = built_in | round_robin | strict
 
 test "no supplied policy makes an invalid choice, or idles a core while a task waits" (seed: Int) {

@@ -29,6 +29,10 @@ pub trait Policy {
   // was queued. The task is shown as it was when it was queued.
   withdraw(edit self, ticket: Ticket, task: Task)
 
+  // Comes between the `withdraw` and the `enqueue` of a task whose priority has been changed. It
+  // gives the new ticket and the time, which `task.since` doesn't show, as the wait goes on.
+  priority_changed(edit self, _ticket: Ticket, _now: Span) {}
+
   // Says what an idle core should run.
   pick(edit self, core: Size, cores: [Core]) -> Choice
 

@@ -262,6 +262,7 @@ pub fn Kernel.set_priority<P: Policy>(
 
   ticket = Ticket { number: next_ticket(edit @last_ticket), task: id }
   @slots.all[slot].ticket = ticket.number
+  installed.policy.priority_changed(ticket, @now)
   give_ticket(edit installed, ticket, @slots.task(slot))
 }
 

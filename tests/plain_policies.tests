@@ -1,6 +1,6 @@
 // The supplied policies in their plain form, with every queue a sorted map.
 
-import scheduling { Choice, Core, Policy, Task, Ticket }
+import scheduling { Choice, Core, Policy, Span, Task, Ticket }
 import sorted { SortedMap }
 
 // Gives each core a queue, whose tasks take turns. A core with an empty queue steals from the
@@ -53,27 +53,42 @@ pub PlainRoundRobin is Policy {
 }
 
 // Gives each free core the task with the lowest priority number, wherever it's queued. Equals take
-// turns. Enough urgent work starves everything else, until the kernel falls back.
-pub type PlainStrictPriority { time_slice: Duration, queue: SortedMap<(Int, Turn), Ticket> }
+// turns, and a queued task whose priority is changed takes its turn as a newcomer. Enough urgent
+// work starves everything else, until the kernel falls back.
+pub type PlainStrictPriority {
+  time_slice: Duration,
+  queue: SortedMap<(Int, Turn), Ticket>,
+
+  // When each queued ticket that came from a change was issued.
+  changed_at: SortedMap<Int, Duration> = SortedMap(),
+}
 
 pub fn PlainStrictPriority.new(time_slice: Duration) -> PlainStrictPriority {
   PlainStrictPriority { time_slice, queue: SortedMap() }
 }
 
 pub PlainStrictPriority is Policy {
-  fn start(edit self, _core_count: Size) { @queue.clear() }
+  fn start(edit self, _core_count: Size) { self = PlainStrictPriority(@time_slice) }
   fn place(edit self, task: Task, _cores: [Core]) -> Int { task.core }
 
   fn enqueue(edit self, ticket: Ticket, task: Task) {
-    _ = @queue.put((task.priority, (task.since, ticket.number)), ticket)
+    since = @changed_at.get(ticket.number) else task.since
+    _ = @queue.put((task.priority, (since, ticket.number)), ticket)
   }
 
   fn withdraw(edit self, ticket: Ticket, task: Task) {
-    _ = @queue.remove((task.priority, (task.since, ticket.number)))
+    since = @changed_at.remove(ticket.number) else task.since
+    _ = @queue.remove((task.priority, (since, ticket.number)))
+  }
+
+  fn priority_changed(edit self, ticket: Ticket, now: Span) {
+    _ = @changed_at.put(ticket.number, now)
   }
 
   fn pick(edit self, _core: Size, _cores: [Core]) -> Choice {
-    if @queue.pop_first() is some(entry) { :steal(entry.value) } else { :idle }
+    ticket = @queue.pop_first()?.value else return :idle
+    _ = @changed_at.remove(ticket.number)
+    :steal(ticket)
   }
 
   fn should_preempt(edit self, _task: Task, ran: Duration) -> Bool { ran >= @time_slice }

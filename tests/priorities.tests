@@ -1,5 +1,6 @@
 // Changing a task's priority.
-import scheduling { Installed, Kernel, Options, Policy, Task, Ticket, Wait }
+import random
+import scheduling { Choice, Core, Installed, Kernel, Options, Policy, Task, TaskId, Ticket, Wait }
 import scheduling/policies { RoundRobin, StrictPriority }
 import ./pauses { built_in }
 import ./puppet { Puppet, on_cores }
@@ -24,6 +25,46 @@ test "a promoted task runs first, and goes on running when it's demoted" {
   kernel.set_priority(tasks[2], edit strict, 9)
   expect kernel.status(tasks[2]) == :running(0) and kernel.task(tasks[2])?.priority == 9
   expect run(edit kernel, edit strict, ticks: 4) == [1, 2, 1, 2]
+}
+
+// Returns a kernel whose export has been promoted between two payments and a third, and the export.
+fn after_promotion() -> (Kernel, Installed<StrictPriority>, TaskId) {
+  var kernel = Kernel(options)
+  var strict = kernel.install(StrictPriority(1ms))
+  tasks = [9, 0, 0].map(priority => kernel.spawn(edit strict, priority))
+  expect run(edit kernel, edit strict, ticks: 2) == [2, 3]
+  kernel.set_priority(tasks[0], edit strict, 0)
+  _ = kernel.spawn(edit strict, priority: 0)
+  (kernel, strict, tasks[0])
+}
+
+test "a promoted task takes its turn as a newcomer" {
+  var (kernel, strict, _) = after_promotion()
+  expect run(edit kernel, edit strict, ticks: 4) == [2, 1, 4, 3]
+}
+
+test "a promoted task can be blocked, and changed again while it's blocked" {
+  var (kernel, strict, export_job) = after_promotion()
+  expect run(edit kernel, edit strict, ticks: 1) == [2]
+  kernel.block(export_job, edit strict)
+  expect run(edit kernel, edit strict, ticks: 3) == [4, 3, 2]
+
+  kernel.set_priority(export_job, edit strict, -1000)
+  expect kernel.status(export_job) == :blocked
+  kernel.wake(export_job, edit strict)
+  expect run(edit kernel, edit strict, ticks: 2) == [1, 1]
+  expect kernel.report.refusal_count == 0
+}
+
+test "a promoted task doesn't push in front of payments that are still to be handed over" {
+  var kernel = Kernel(Options { ..options, batch_size: 1 })
+  var idler = kernel.install(Puppet {})
+  tasks = [9, 0, 0].map(priority => kernel.spawn(edit idler, priority))
+  kernel.tick(1ms, edit idler)
+  var strict = kernel.install(StrictPriority(1ms))
+  kernel.hand_over(edit strict)
+  kernel.set_priority(tasks[0], edit strict, 0)
+  expect run(edit kernel, edit strict, ticks: 3) == [2, 3, 1]
 }
 
 test "the same priority changes nothing, but a change there and back costs a task its turn" {
@@ -132,4 +173,74 @@ fn expect_change_ignored<P: Policy>(take policy: P) {
   expect run(edit kernel, edit installed, ticks: 3) == [1, 2, 3]
   kernel.set_priority(each(tasks), edit installed, each(0, 9))
   expect run(edit kernel, edit installed, ticks: 6) == [1, 2, 3, 1, 2, 3]
+}
+
+test "under round robin, a new ticket only loses a task its ties" {
+  var kernel = Kernel(options)
+  var fair = kernel.install(RoundRobin(1ms))
+  tasks = [5, 5, 5].map(priority => kernel.spawn(edit fair, priority))
+  expect run(edit kernel, edit fair, ticks: 1) == [1]
+  _ = kernel.spawn(edit fair)
+  kernel.set_priority(tasks[1], edit fair, each(0, 9))
+  expect run(edit kernel, edit fair, ticks: 4) == [3, 2, 4, 1]
+}
+
+// A policy that wraps strict priority, and doesn't pass `priority_changed` on.
+type Wrapper { inner: StrictPriority }
+
+Wrapper is Policy {
+  fn start(edit self, core_count: Size) { @inner.start(core_count) }
+  fn place(edit self, task: Task, cores: [Core]) -> Int { @inner.place(task, cores) }
+  fn enqueue(edit self, ticket: Ticket, task: Task) { @inner.enqueue(ticket, task) }
+  fn withdraw(edit self, ticket: Ticket, task: Task) { @inner.withdraw(ticket, task) }
+  fn pick(edit self, core: Size, cores: [Core]) -> Choice { @inner.pick(core, cores) }
+  fn should_preempt(edit self, _task: Task, _ran: Duration) -> Bool { true }
+}
+
+test "under strict priority, equals start in the order that they joined their priority" (
+  seed: Int,
+) {
+  expect_no_pushing_in(StrictPriority(1ms), seed)
+  expect_no_pushing_in(Wrapper { inner: StrictPriority(1ms) }, seed)
+}
+
+// This keeps one list of who joined when, and looks at no times or tickets.
+fn expect_no_pushing_in<P: Policy>(take policy: P, seed: Int) {
+  var rng = random.new(seed), kernel = Kernel(options)
+  var installed = kernel.install(policy)
+  tasks = List.filled_by(8, _ => kernel.spawn(edit installed, rng.below(3)))
+  var joined = copy tasks
+  for _ in 0..150 {
+    id = tasks[rng.below(tasks.size)]
+    match rng.below(6) {
+      0 => {
+        kernel.block(id, edit installed)
+        joined.retain(other => other != id)
+      }
+      1 | 2 => {
+        if kernel.status(id) == :blocked { joined.push(id) }
+        kernel.wake(id, edit installed)
+      }
+      3 | 4 => {
+        priority = rng.below(3)
+        if priority != priority_of(kernel, id) and joined.find(id) is some(at) {
+          joined.push(joined.remove(at))
+        }
+
+        kernel.set_priority(id, edit installed, priority)
+      }
+      else => {
+        if kernel.cores[0].running is some(preempted) { joined.push(preempted) }
+        kernel.tick(1ms, edit installed)
+        next = joined.find_min_by(other => priority_of(kernel, other))
+        expect kernel.cores[0].running == next.map(at => joined.remove(at))
+      }
+    }
+  }
+
+  expect kernel.report.refusal_count == 0
+}
+
+fn priority_of(kernel: Kernel, id: TaskId) -> Int {
+  kernel.task(id)?.priority else panic("the task hasn't exited")
 }

@@ -1,6 +1,6 @@
 // Runs each supplied policy beside its plain form, on the same calls.
 import random
-import scheduling { Choice, Core, Kernel, Options, Policy, Task, TaskId, Ticket }
+import scheduling { Choice, Core, Kernel, Options, Policy, Span, Task, TaskId, Ticket }
 import scheduling/policies { RoundRobin, StrictPriority }
 import ./plain_policies { PlainRoundRobin, PlainStrictPriority }
 
@@ -25,6 +25,11 @@ Twins<A: Policy, B: Policy> is Policy {
   fn withdraw(edit self, ticket: Ticket, task: Task) {
     @fast.withdraw(ticket, task)
     @plain.withdraw(ticket, task)
+  }
+
+  fn priority_changed(edit self, ticket: Ticket, now: Span) {
+    @fast.priority_changed(ticket, now)
+    @plain.priority_changed(ticket, now)
   }
 
   fn pick(edit self, core: Size, cores: [Core]) -> Choice {
@@ -78,6 +83,7 @@ fn serve<P: Policy + Copy>(take policy: P, priorities: Priorities, seed: Int, ma
     tasks.push(kernel.spawn(edit installed, priorities.draw(edit rng)))
   }
 
+  changes_in_3 = rng.below(3)
   for _ in 0..200 {
     if rng.below(60) == 0 { installed = kernel.install(installed.policy) }
     if rng.below(3) == 0 {
@@ -86,6 +92,10 @@ fn serve<P: Policy + Copy>(take policy: P, priorities: Priorities, seed: Int, ma
 
     if rng.choice(tasks) is some(task) { kernel.block(task, edit installed) }
     if rng.choice(tasks) is some(task) { kernel.wake(task, edit installed) }
+    while rng.below(3) < changes_in_3 and rng.choice(tasks) is some(task) {
+      kernel.set_priority(task, edit installed, priorities.draw(edit rng))
+    }
+
     if rng.below(3) == 0 and not tasks.is_empty() {
       kernel.exit(tasks.swap_remove(rng.below(tasks.size)), edit installed)
     }
