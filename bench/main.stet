@@ -58,6 +58,27 @@ fn run_ticks<P: Policy>(edit kernel: Kernel, name: Str, edit policy: Installed<P
   print_pauses("tick, {name}", pauses)
 }
 
+// Changes every task's priority, and then changes it back.
+fn change_priorities<P: Policy>(
+  edit kernel: Kernel,
+  name: Str,
+  edit policy: Installed<P>,
+  tasks: [TaskId],
+) {
+  while kernel.handover_left() > 0 { kernel.hand_over(edit policy) }
+
+  var pauses = List<Duration>()
+  for step in [2, -2] {
+    for id in tasks {
+      task = kernel.task(id) else panic("a task was lost")
+      pauses.push(timed(() => kernel.set_priority(id, edit policy, task.priority + step)))
+    }
+  }
+
+  print_pauses("set priority, {name}", pauses)
+  _ = checked_tick(edit kernel, edit policy)
+}
+
 fn main() {
   waiting = match Env.args() {
     [] => 100_000
@@ -100,6 +121,11 @@ fn main() {
 
   fallback = kernel.report.last_fallback else panic("the fallback wasn't reported")
   if fallback.task != neglected { panic("the report names the wrong task") }
+
+  round_robin = kernel.install(RoundRobin(1ms))
+  change_priorities(edit kernel, "round robin", edit round_robin, tasks)
+  strict = kernel.install(StrictPriority(1ms))
+  change_priorities(edit kernel, "strict priority", edit strict, tasks)
   if kernel.report.refusal_count > 0 { panic("a good choice was refused") }
   Console.print("{fallback}")
 }

@@ -34,6 +34,7 @@ check() {
 swap='policy = kernel.install(Minimal {})'
 restore='_ = kernel.install_built_in()'
 block='kernel.block(task, edit policy)'
+change='kernel.set_priority(task, edit policy, 9); kernel.task(task)?.priority == 9'
 tick='kernel.tick(1ms, edit policy) is none'
 fall_back='kernel.tick(2s, edit policy)?.replaced == policy.id'
 
@@ -54,6 +55,8 @@ check 'exit' "$swap" 'kernel.exit(task, edit policy); kernel.status(task) == :ex
 check 'wake' "$block" 'kernel.wake(task, edit policy); kernel.task(task)?.core == 0'
 check 'wake on a wide core' "$block; policy.policy.placement = 65536" \
   'kernel.wake(task, edit policy); kernel.task(task)?.core == 65536' 65537
+check 'change a priority' 'kernel.set_priority(task, edit policy, 5)' "$change"
+check 'change a priority during a handover' "$swap" "$change"
 
 # A card takes no more work to keep, finish or read after more tasks, ticks or terms.
 current='kernel.current_card().urgent.count > 0'
