@@ -30,6 +30,7 @@ pub type Call =
   | wake(TaskId)
   | block(TaskId)
   | exit(TaskId)
+  | set_priority(TaskId, Int)
   | tick(Duration)
   | hand_over
 
@@ -40,6 +41,7 @@ pub fn make_call(edit kernel: Kernel, call: Call, edit policy: Installed<Arbitra
     :wake(id) => kernel.wake(id, edit policy)
     :block(id) => kernel.block(id, edit policy)
     :exit(id) => kernel.exit(id, edit policy)
+    :set_priority(id, priority) => kernel.set_priority(id, edit policy, priority)
     :tick(length) => kernel.tick(length, edit policy)
     :hand_over => kernel.hand_over(edit policy)
   }
@@ -85,4 +87,9 @@ pub proof fn wait_is_as_shown(kernel: Kernel, id: TaskId) {
   claim if kernel.waiting_since(id) is some(since) and kernel.task(id) returns task {
     task?.since == since
   }
+}
+
+// So is the priority.
+pub proof fn priority_is_as_shown(kernel: Kernel, id: TaskId) {
+  claim if kernel.task(id) returns task { task?.priority == kernel.priority_of(id) }
 }

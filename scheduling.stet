@@ -155,6 +155,8 @@ pub type Kernel {
   claim every pub method except [tick, install, install_built_in] { @in_charge == old @in_charge }
   claim every pub method { @last_policy >= old @last_policy }
   claim every pub method { @options == old @options }
+  // A task keeps its priority until that's changed.
+  claim every pub method except [set_priority] { @keeps_priorities(old self) }
   // The policy in charge is given each ticket that's issued, once.
   claim every pub method except [install, install_built_in] { @has_told_policy(old self) }
   claim every pub method except [install, install_built_in] {
@@ -187,6 +189,7 @@ pub fn Kernel.spawn<P: Policy>(edit self, edit installed: Installed<P>, priority
   claim if succeeds {
     (old self).status(result) == :exited
       and @has_just_queued(result)
+      and @priority_of(result) == priority
       and @keeps_all_but(old self, result)
   }
 
@@ -251,6 +254,37 @@ pub fn Kernel.set_priority<P: Policy>(
   edit installed: Installed<P>,
   priority: Int,
 ) fails Error {
+  spec was = (old self).priority_of(id)
+
+  claim fails == (not (old self).accepts(old installed.id) or (old self).status(id) == :exited)
+  claim if succeeds { @priority_of(id) == priority }
+  claim every other: TaskId { other == id or @keeps_priority(old self, other) }
+  claim if was == priority { identical(self, old self) }
+
+  // No task starts, stops, moves or has its wait restarted, and nothing is refused or counted.
+  claim @keeps_all_but(old self, id)
+  claim @waiting_since(id) == (old self).waiting_since(id)
+  claim @queued_on(id) == (old self).queued_on(id)
+  claim @cores == old @cores and @report == old @report and identical(@scorebook, old @scorebook)
+
+  // Only a policy that has the task is told, so it's never left holding a stale ticket unawares.
+  claim if succeeds and was != priority and (old self).status(id) is :with_policy(held) {
+    next = Ticket { number: @last_ticket, task: id }
+    next.number == old @last_ticket + 1
+      and @status(id) == :with_policy(next)
+      and take_ticket_back.calls.size == 1
+      and (every take_ticket_back(_, taken, task) returned _ {
+        taken == held and task.priority == was
+      })
+      and every give_ticket(_, given, task) returned _ {
+        given == next and task.priority == priority
+      }
+  } else {
+    @keeps(old self, id) and take_ticket_back never called and give_ticket never called
+  }
+
+  claim before give_ticket(_, _, _) { take_ticket_back called }
+
   @check_supplied(installed.id)
   slot = @slot_of(id)
   if @slots.priority(slot) == priority { return }
