@@ -6,6 +6,7 @@ fn Kernel.schedule<P: Policy>(edit self, edit installed: Installed<P>) {
   require @in_charge is not none
   claim every id: TaskId { @carries_over(old self, id) }
   claim @has_told_policy(old self) and give_ticket.calls.size == @last_ticket - old @last_ticket
+  claim @keeps_priorities(old self) and @has_shown_priorities(old self)
   claim @runs_only_valid_choices(old self)
   claim @has_reported_refusals(old self)
   claim @has_started_backlog_in_order(old self)
@@ -37,6 +38,7 @@ simd fn Kernel.preempt<P: Policy>(edit self, edit installed: Installed<P>) {
   claim @has_counted_turns(old self) and @has_counted_refusals(old self)
   claim @has_reported_refusals(old self)
   claim @has_told_policy(old self) and give_ticket.calls.size == @last_ticket - old @last_ticket
+  claim @keeps_priorities(old self) and @has_shown_priorities(old self)
 
   for core in 0..@cores.size {
     invariant @has_only_preempted(old self) and @has_only_stopped_when_told(old self)
@@ -67,6 +69,7 @@ inline fn Kernel.requeue<P: Policy>(
   claim @has_counted_turns(old self) and @has_counted_refusals(old self)
   claim @has_reported_refusals(old self)
   claim @has_told_policy(old self) and give_ticket.calls.size == @last_ticket - old @last_ticket
+  claim @keeps_priorities(old self) and @has_shown_priorities(old self)
 
   @stop(id.slot, core)
   @begin_wait(id.slot)

@@ -37,6 +37,7 @@ simd fn Kernel.hand_over_batch<P: Policy>(edit self, edit installed: Installed<P
   claim @has_counted_turns(old self) and @has_counted_refusals(old self)
   claim @has_reported_refusals(old self)
   claim @has_told_policy(old self) and give_ticket.calls.size == @last_ticket - old @last_ticket
+  claim @keeps_priorities(old self) and @has_shown_priorities(old self)
 
   // Every core may pick in one tick. With fewer tasks than that, the policy would run out of long
   // waiters, and start newer tasks ahead of the backlog.
@@ -97,6 +98,7 @@ inline fn Kernel.offer<P: Policy>(edit self, slot: u32, edit installed: Installe
     and @slots.all[slot].ticket == (old @slots).all[slot].ticket
     and @slots.all[slot].since == (old @slots).all[slot].since
   claim give_ticket.calls.size == 1
+  claim @keeps_priorities(old self) and @has_shown_priorities(old self)
   claim @has_counted_turns(old self) and @has_counted_refusals(old self)
   claim @has_reported_refusals(old self)
   claim any give_ticket(_, ticket, task) returned _ {

@@ -155,8 +155,9 @@ pub type Kernel {
   claim every pub method except [tick, install, install_built_in] { @in_charge == old @in_charge }
   claim every pub method { @last_policy >= old @last_policy }
   claim every pub method { @options == old @options }
-  // A task keeps its priority until that's changed.
+  // A task keeps its priority until that's changed, and that's the one that a policy is shown.
   claim every pub method except [set_priority] { @keeps_priorities(old self) }
+  claim every pub method { @has_shown_priorities(old self) }
   // The policy in charge is given each ticket that's issued, once.
   claim every pub method except [install, install_built_in] { @has_told_policy(old self) }
   claim every pub method except [install, install_built_in] {
