@@ -31,11 +31,29 @@ demo/main.stet is a longer example, with a policy of its own, and ends by printi
 | `install(policy)` | Puts a policy in charge and starts a handover. Supply its result to later calls on the same kernel. |
 | `install_built_in()` | The same for the built-in policy, which runs the longest waiter for `time_slice`. Installing its result's `policy` again does this too. |
 | `spawn`, `wake`, `block`, `exit` | Say what a task does. The kernel doesn't know what work a task has, so call these between ticks. |
+| `set_priority(id, …, priority)` | Gives a task a new priority, as described below. |
 | `tick(length, …)` | Hands over a batch, preempts tasks, fills idle cores, lets `length` pass, and returns the task that's starving, if any. |
 | `hand_over(…)` | Hands over one more batch, to finish sooner. `handover_left()` counts what remains. |
 | `status(id)`, `task(id)`, `cores` | Say who has a task, how long it has run, and what each core is running. |
 | `in_charge`, `report` | Say which policy is in charge, and give the last fallback and the last refused answer. |
 | `cards()`, `card_for(id)`, `current_card()` | Give the scorecards that are kept, oldest first, or the one for an install's id, or the one that hasn't ended. |
+
+## Changing a priority
+```stet
+  export_job = kernel.spawn(edit strict, priority: 9)
+
+  // Later, as the bank's cut-off nears:
+  kernel.set_priority(export_job, edit strict, 0)
+```
+The priority can be any Int. The call fails for the same reasons as `wake`, and does nothing if the task has that priority already.
+
+- **If the policy in charge has the task,** its ticket is withdrawn, showing the old priority, and the policy is given the next ticket, showing the new one. The task stays queued on its core, and isn't placed again.
+- **Any other task stays where it is,** whether it's running, blocked or with the built-in policy. A policy sees the new priority when it's next shown the task.
+- **A wait goes on.** A change doesn't alter `task.since`, so it can't put off a fallback.
+- **`StrictPriority` treats a queued task as a newcomer,** whether it's made more urgent or less. It goes behind the tasks that are queued at its new priority, and ahead of any that become runnable there later.
+- **`RoundRobin` and the built-in policy ignore priorities.** But round robin breaks ties by ticket, so the task goes behind any on its core that began to wait at the same instant.
+
+Your own policy needs no change, so long as it forgets each ticket that's withdrawn. To learn the time of a change, implement `priority_changed`, which is optional. If your policy wraps `StrictPriority`, pass that call on. Without it, a changed task still goes behind those that are queued, but may get ahead of some that are still to be handed over.
 
 ## Comparing two policies
 A *term* is one stretch in charge. Each install and each fallback begins one, and each term has a card. To compare the two policies above, add this to the end of `main`:
@@ -63,7 +81,7 @@ Term 3: policy 2, from 100ms to 151ms, when task 2 starved
 Strict priority cut the urgent task's waits from 2 ms to nothing, but never ran the other. A wait only joins a group when its task starts, so look at who's still waiting too.
 
 - **Core time** is *busy* with a task, *wasted* if the core idles while there's a waiting task for it, and otherwise *spare*.
-- **A wait** is *inherited* if it began in an earlier term. Otherwise it's *urgent* if its task's priority number is at most the option `urgent_priority`, 0 by default, and else *ordinary*. It's *abandoned* if the task blocks or exits first.
+- **A wait** is *inherited* if it began in an earlier term. Otherwise it's *urgent* if the priority number that its task has when it starts is at most the option `urgent_priority`, 0 by default, and else *ordinary*. It's *abandoned* if the task blocks or exits first.
 - **In code,** each figure is a field of `Scorecard`, in scorecards.stet. Each group has `count`, `longest`, `total()`, `mean()` and `percentile(thousandths)`, as in `card.urgent.percentile(990)`. A percentile can be up to an eighth too high, so don't choose a policy on a smaller difference.
 - **The history** has the latest 16 finished cards, or as many as the option `kept_cards` says. After that, `card_for` gives none.
 
@@ -93,6 +111,7 @@ bench/main.stet keeps 64 cores busy, with batches of 256. These are its times on
 |-|-|-|
 | `install` | 5 µs | 4 µs |
 | `spawn`, worst | 40 µs | 2 ms |
+| `set_priority`, worst | 0.2 ms | 2 ms |
 | `tick` under the built-in policy, median | 1 µs | 2 µs |
 | `tick` during a handover, median | 10 µs | 16 µs |
 | `tick` during a handover, worst | 0.1 ms | 0.3 ms |
@@ -126,6 +145,12 @@ These hold for every call that returns, under a policy whose answers could be an
 - Whenever the policy is asked to pick during a handover, it has a task that has waited at least as long as any that's still to be handed over, whatever the options. So it never has to start a task ahead of one of those.
 - No core is idle for a tick while a task is still to be handed over, or is waiting under the built-in policy.
 
+**A change of priority lasts, and disturbs nothing else.**
+- A task has the priority that it was spawned with or last given. `set_priority` changes no other task's, and no other call changes any.
+- That's the priority that `task(id)` returns, and that a policy is shown in `enqueue` and `should_preempt`. `withdraw` shows the one from before the call.
+- A change starts and stops no task, moves none to another queue, restarts no wait, and leaves the report and the cards alone. With the same priority, it changes nothing in the kernel.
+- If the policy in charge has the task, and the priority is new, its ticket is withdrawn, and then the policy is given the next one. No other ticket goes stale, and otherwise none is withdrawn or given.
+
 **Scorecards add up, and a finished one never changes.**
 - Each install and each fallback ends one term, and nothing else does. `cards()` lists the latest finished cards, up to `kept_cards`, and no call changes one of those.
 - After each call, and when it's finished, the current card's busy, wasted and spare time add up to its term's length times the cores, where that fits in a duration.
@@ -142,12 +167,12 @@ These hold for every call that returns, under a policy whose answers could be an
 - That the kernel's own work in a call doesn't grow with the number of tasks. test/pauses.sh counts the work of an install, a fallback and each other call that changes the kernel, with 1,024 tasks and with 60,000, and fails if it's any more with the second. The rare call that grows a list is only timed, by the benchmarks.
 - That keeping, finishing or reading a card takes no more work after more tasks or ticks. The same script counts it.
 - That a tick's work keeps in step with the number of cores, under each supplied policy. The same script counts it.
-- Each task's priority and CPU time, each core's `queued`, and the rest of what a policy is shown.
+- Each task's CPU time, each core's `queued`, and the rest of what a policy is shown, including all that `place` and `priority_changed` are given.
 - That a tick queues a task where the policy placed it, and that the policy is told of each answer that's refused and no other, with the right reason. The policy, time and core in the refusal of a placement, and the ticket in a `Starvation`.
 - When the built-in policy ends a time slice, and that an exited task's id never refers to a task again.
-- That no task starts ahead of one that's still to be handed over, under `StrictPriority` with equal priorities.
+- That no task starts ahead of one that's still to be handed over, under `StrictPriority` with equal priorities that aren't changed.
 - The rest of a card: its policy, dates and starvation, that it starts empty, how core time is split, the exact count of preemptions, each refusal's reason, each wait's length and group, ties, `total()`, `mean()` and who's still waiting. So are `card_for`, `current_card` and printing.
-- The two supplied policies and their queues, and that round robin evens its queues out.
+- The two supplied policies and their queues, including a changed task's turn, and that round robin evens its queues out.
 
 The kernel and its cards are compared with a plain version on random calls, under a policy that often answers wrongly, and each supplied policy is compared with a plain version too. test/full_size.sh swaps and falls back with 100,000 tasks waiting, and test/busy_server.sh checks the busy server's results against those of the untuned code.
 
