@@ -120,7 +120,7 @@ bench/main.stet keeps 64 cores busy, with batches of 256. These are its times on
 A policy with many tasks runs faster if it implements `slot_to_prefetch`, which is optional. `StrictPriority` is fastest with up to 64 different priorities, and keeps any others in a sorted map. Both supplied policies can pause for longer when many tasks leave the middle of one long queue: up to about 0.1 ms with 100,000 in it, and 0.7 ms with 1,000,000.
 
 ## What's proved
-These hold for every call that returns, under a policy whose answers could be anything. The claims are on `Kernel` and its calls, in the terms of terms.stet, and a few more are in proved.stet and waits_proved.stet. A program that imports the package proves some of them again for its own policies, which takes about half a minute the first time.
+These rules are about the kernel. They hold for every call that returns, under a policy whose answers could be anything. The claims are on `Kernel` and its calls, in the terms of terms.stet, and a few more are in proved.stet and waits_proved.stet. A program that imports the package proves some of them again for its own policies, which takes about half a minute the first time.
 
 **No task is lost or run twice.**
 - Every runnable task is on one core, or with the policy in charge, or with the built-in policy. A task counts as running on a core exactly when that core is running it.
@@ -130,7 +130,7 @@ These hold for every call that returns, under a policy whose answers could be an
 
 **An invalid choice is never carried out.**
 - If a tick starts one of the policy's tasks, the policy chose it for that core in that tick, with its current ticket, and either had it on that core's queue or said `steal`. A core isn't left idle after a valid choice.
-- Even if the policy chooses it by a ticket from before the swap, a task that's still to be handed over never starts while another of those has waited longer.
+- Tasks that are still to be handed over only start in order of waiting time, so a ticket from before a swap can't bring one forward.
 - A choice that's carried out changes no other task, and no task is ever queued on a core that doesn't exist.
 - After each call, the report counts every refusal that a policy has been told of, and holds the latest, just as it was told. The refusal of a choice names the policy, the time and the core that asked.
 
@@ -145,23 +145,26 @@ These hold for every call that returns, under a policy whose answers could be an
 - Whenever the policy is asked to pick during a handover, it has a task that has waited at least as long as any that's still to be handed over, whatever the options. So it never has to start a task ahead of one of those.
 - No core is idle for a tick while a task is still to be handed over, or is waiting under the built-in policy.
 
-**A change of priority lasts, and disturbs nothing else.**
+**A change of priority lasts, and starts or stops no task.**
 - A task has the priority that it was spawned with or last given. `set_priority` changes no other task's, and no other call changes any.
-- That's the priority that `task(id)` returns, and that a policy is shown in `enqueue` and `should_preempt`. `withdraw` shows the one from before the call.
-- A change starts and stops no task, moves none to another queue, restarts no wait, and leaves the report and the cards alone. With the same priority, it changes nothing in the kernel.
+- That's the priority that `task(id)` returns, and that a policy is shown in `enqueue` and `should_preempt`. When a change withdraws a ticket, `withdraw` shows the old priority.
+- A change starts and stops no task, moves none to another core's queue, restarts no wait, and leaves the report and the cards alone. With the same priority, it changes nothing in the kernel.
 - If the policy in charge has the task, and the priority is new, its ticket is withdrawn, and then the policy is given the next one. No other ticket goes stale, and otherwise none is withdrawn or given.
 
 **Scorecards add up, and a finished one never changes.**
 - Each install and each fallback ends one term, and nothing else does. `cards()` lists the latest finished cards, up to `kept_cards`, and no call changes one of those.
 - After each call, and when it's finished, the current card's busy, wasted and spare time add up to its term's length times the cores, where that fits in a duration.
-- The card that's current when a call begins gains as many refusals as the report does. In a tick, the preemptions that it gains, less the waits that join its groups, are the change in the number of waiting tasks.
+- A call adds as many refusals to the current card as to the report.
+- A tick's counts balance: the number of waiting tasks goes up by one for each preemption that it counts, and down by one for each wait that it adds to a group. A tick that ends a term is counted on that term's card.
 - `block` and `exit` count one abandoned wait if the task was waiting, and count nothing else.
-- For any waits that are added to a group, its count and its longest length are right, and it needs at most 465 counters. A percentile is never below the true one, more than an eighth above it, or above the longest. It's none just for an empty group, or a share that isn't from 1 to 1,000.
+- For any waits that are added to a group, its count and its longest length are right, and it needs at most 465 counters. A percentile is never below the true one, more than an eighth above it, or above the longest. `percentile` only returns none if the group is empty, or its argument isn't from 1 to 1,000.
 
 **Where the proofs stop.**
 - They don't limit a call's work or time, or show that it never panics.
-- They take `status` as the meaning of who has a task. They see what a policy is told and what it answers through five one-line functions in policy.stet, which are only tested.
-- They show that the line is in order of waiting time. Which of two equal waiters comes first is only tested.
+- They say nothing about a policy's own queues, even a supplied policy's. So a task's turn there, including after a change of priority, is only tested.
+- "Who has a task" means what `status` says, and not what the policy remembers. That the kernel never tells a policy to withdraw a ticket that's still good, which would make it forget a waiting task, is proved for `set_priority` and only tested for the other calls.
+- They see what a policy is told and what it answers through five one-line functions in policy.stet, which are only tested.
+- They show that the kernel keeps tasks in order of waiting time. Which of two equal waiters comes first is only tested.
 
 ## What's only tested
 - That the kernel's own work in a call doesn't grow with the number of tasks. test/pauses.sh counts the work of an install, a fallback and each other call that changes the kernel, with 1,024 tasks and with 60,000, and fails if it's any more with the second. The rare call that grows a list is only timed, by the benchmarks.
