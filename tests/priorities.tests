@@ -3,17 +3,9 @@ import random
 import scheduling { Choice, Core, Installed, Kernel, Options, Policy, Task, TaskId, Ticket, Wait }
 import scheduling/policies { RoundRobin, StrictPriority }
 import ./pauses { built_in }
-import ./puppet { Puppet, on_cores }
+import ./puppet { Puppet, on_cores, run }
 
 const options = Options { core_count: 1, wait_limit: 1s, time_slice: 1ms }
-
-// Returns the number of the task that the first core runs in each of the next ticks.
-fn run<P: Policy>(edit kernel: Kernel, edit policy: Installed<P>, ticks: Size) -> List<Int> {
-  List.filled_by(ticks, _ => {
-    kernel.tick(1ms, edit policy)
-    on_cores(kernel)[0]
-  })
-}
 
 test "a promoted task runs first, and goes on running when it's demoted" {
   var kernel = Kernel(options)
