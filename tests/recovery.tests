@@ -1,6 +1,7 @@
 // Getting back to a good policy after a bad trial.
+import random
 import scheduling { Kernel, Options }
-import scheduling/policies { RoundRobin }
+import scheduling/policies { RoundRobin, StrictPriority }
 import ./puppet { on_cores, run }
 
 test "the waits come back under the limit after a fallback" {
@@ -15,4 +16,30 @@ test "the waits come back under the limit after a fallback" {
     expect kernel.tick(1ms, edit trial) is none
     expect on_cores(kernel) == [expected]
   }
+}
+
+test "if any slice fits the limit, a good policy can be put back after a bad trial" (seed: Int) {
+  var rng = random.new(seed)
+  core_count = 1 + rng.below(6)
+  task_count = core_count + 1 + rng.below(40)
+  slice = rng.below(8) * 500us
+
+  // This is the README's longest wait, for ticks of 1 ms, and the limit has no slack.
+  wait_ticks = (task_count.ceil_div(core_count) - 1) * max(slice.micros().ceil_div(1000), 1)
+  options = Options { core_count, wait_limit: wait_ticks * 1ms, time_slice: rng.below(20) * 1ms }
+  var kernel = Kernel(options)
+  var trial = kernel.install(RoundRobin(1h))
+  for _ in 0..task_count {
+    _ = kernel.spawn(edit trial)
+    if rng.chance(0.5) { kernel.tick(1ms, edit trial) }
+  }
+
+  for _ in 0..=wait_ticks + rng.below(50) { kernel.tick(1ms, edit trial) }
+  expect kernel.in_charge is none
+
+  for _ in 0..wait_ticks { kernel.tick(1ms, edit trial) }
+  for _ in 0..rng.below(3) * wait_ticks { expect kernel.tick(1ms, edit trial) is none }
+
+  var good = kernel.install(StrictPriority(slice))
+  for _ in 0..3 * wait_ticks { expect kernel.tick(1ms, edit good) is none }
 }
