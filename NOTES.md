@@ -30,6 +30,7 @@ None.
     it's changed again. No other task's priority changes.
 13. A change of priority starts and stops no task, and causes no refusal for a policy that forgets each
     ticket that's withdrawn.
+14. Changing the built-in time slice changes nothing else, so it never restarts a wait or ends a term.
 
 ## Other rules
 - Time passes only in `tick`, and the watch looks at the end of each, so starvation is noticed up to

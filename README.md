@@ -32,6 +32,7 @@ demo/main.stet is a longer example, with a policy of its own, and ends by printi
 | `install_built_in()` | The same for the built-in policy, which runs the longest waiter for `time_slice`. Installing its result's `policy` again does this too. |
 | `spawn`, `wake`, `block`, `exit` | Say what a task does. The kernel doesn't know what work a task has, so call these between ticks. |
 | `set_priority(id, …, priority)` | Gives a task a new priority, as described below. |
+| `set_time_slice(slice)` | Changes the built-in policy's time slice, as described below. |
 | `tick(length, …)` | Hands over a batch, preempts tasks, fills idle cores, lets `length` pass, and returns the task that's starving, if any. |
 | `hand_over(…)` | Hands over one more batch, to finish sooner. `handover_left()` counts what remains. |
 | `status(id)`, `task(id)`, `cores` | Say who has a task, how long it has run, and what each core is running. |
@@ -54,6 +55,20 @@ The priority can be any Int. The call fails for the same reasons as `wake`, and 
 - **`RoundRobin` and the built-in policy ignore priorities.** But round robin breaks ties by ticket, so the task goes behind any on its core that began to wait at the same instant.
 
 Your own policy needs no change, so long as it forgets each ticket that's withdrawn. To learn the time of a change, implement `priority_changed`, which is optional. If your policy wraps `StrictPriority`, pass that call on. Without it, a changed task still goes behind those that are queued, but may get ahead of some that are still to be handed over.
+
+## Recovering from a fallback
+**Choose a built-in slice that fits the limit.** Under the built-in policy, a task waits while each of the others has a turn, so the longest wait settles at
+
+    (runnable tasks ÷ cores, rounded up, − 1) × slice
+
+Count the slice in whole ticks, rounded up, and as at least one. Use the most tasks that can be runnable at once, and keep the result within `wait_limit`. With 100,000 tasks, 64 cores and ticks of 1 ms, a slice of 1 ms gives 1.562 s, and the default of 4 ms gives 6.248 s. So with a limit of 2 s, the default never brings the waits down. If even one tick is too long, you need shorter ticks or fewer runnable tasks.
+
+After a fallback:
+1. If the slice doesn't fit, change it, as in `kernel.set_time_slice(1ms)`.
+2. Go on ticking for the longest wait that you worked out. By then, each task that was waiting has had a turn, and `tick` has stopped returning a starving task.
+3. Install the good policy again. It gets no grace period, so it can be thrown out if you do that sooner. `RoundRobin` needs some slack in the limit, as "How it works" explains.
+
+`set_time_slice` takes any slice that `Options` does, and no policy. You can call it whichever policy is in charge, so also before a trial. The new slice applies from the next tick, and the time that a running task has already had counts toward it. It reads back in `options`, and lasts through installs and fallbacks. An installed policy's own slice isn't affected.
 
 ## Comparing two policies
 A *term* is one stretch in charge. Each install and each fallback begins one, and each term has a card. To compare the two policies above, add this to the end of `main`:
@@ -94,7 +109,7 @@ Strict priority cut the urgent task's waits from 2 ms to nothing, but never ran 
 
 A swap to `RoundRobin` can also make waits longer, since each core runs its own queue ahead of another's longer waiters, so leave some slack in the limit. The longest went from 3 ms to 5 ms with 2,000 tasks on 512 cores, and from 24 ms to 29 ms with 100,000 on 4,096.
 
-**Fallback.** When a task has waited longer than `wait_limit`, the tickets go stale in the same way, and the built-in policy keeps the tasks. Go on supplying the same policy, which is ignored, until you install another. Overload causes a fallback too, and a new policy gets no grace period, so let the waits come back under the limit before you try one.
+**Fallback.** When a task has waited longer than `wait_limit`, the tickets go stale in the same way, and the built-in policy keeps the tasks. Go on supplying the same policy, which is ignored, until you install another. Overload causes a fallback too, and a new policy gets no grace period, so bring the waits back under the limit before you try one, as "Recovering from a fallback" describes.
 
 The kernel checks a policy's answers, and doesn't sandbox its code. A policy that panics or never returns does the same to its caller.
 
@@ -151,6 +166,10 @@ These rules are about the kernel. They hold for every call that returns, under a
 - A change starts and stops no task, moves none to another core's queue, restarts no wait, and leaves the report and the cards alone. With the same priority, it changes nothing in the kernel.
 - If the policy in charge has the task, and the priority is new, its ticket is withdrawn, and then the policy is given the next one. No other ticket goes stale, and otherwise none is withdrawn or given.
 
+**Changing the built-in time slice changes nothing else.**
+- After `set_time_slice`, the options have the new slice, and the rest of the kernel is just as it was: every task, ticket, wait, term and card, the report and the other options.
+- No other call changes an option, so the slice lasts through installs and fallbacks.
+
 **Scorecards add up, and a finished one never changes.**
 - Each install and each fallback ends one term, and nothing else does. `cards()` lists the latest finished cards, up to `kept_cards`, and no call changes one of those.
 - After each call, and when it's finished, the current card's busy, wasted and spare time add up to its term's length times the cores, where that fits in a duration.
@@ -172,7 +191,8 @@ These rules are about the kernel. They hold for every call that returns, under a
 - That a tick's work keeps in step with the number of cores, under each supplied policy. The same script counts it.
 - Each task's CPU time, each core's `queued`, and the rest of what a policy is shown, including all that `place` and `priority_changed` are given.
 - That a tick queues a task where the policy placed it, and that the policy is told of each answer that's refused and no other, with the right reason. The policy, time and core in the refusal of a placement, and the ticket in a `Starvation`.
-- When the built-in policy ends a time slice, and that an exited task's id never refers to a task again.
+- When the built-in policy ends a time slice, including a changed one, and that a slice which fits the limit brings the waits back under it. test/recovery.stet does that with 100,000 tasks.
+- That an exited task's id never refers to a task again.
 - That no task starts ahead of one that's still to be handed over, under `StrictPriority` with equal priorities that aren't changed.
 - The rest of a card: its policy, dates and starvation, that it starts empty, how core time is split, the exact count of preemptions, each refusal's reason, each wait's length and group, ties, `total()`, `mean()` and who's still waiting. So are `card_for`, `current_card` and printing.
 - The two supplied policies and their queues, including a changed task's turn, and that round robin evens its queues out.

@@ -2,7 +2,7 @@
 //
 // A generic function is proved for the types that it's given, so this gives the kernel a policy
 // whose answers could be anything.
-import ./scheduling { Choice, Core, Installed, Kernel, Policy, Task, TaskId, Ticket }
+import ./scheduling { Choice, Core, Installed, Kernel, Policy, Span, Task, TaskId, Ticket }
 
 pub data Arbitrary {
   placements: List<Int>,
@@ -31,6 +31,7 @@ pub type Call =
   | block(TaskId)
   | exit(TaskId)
   | set_priority(TaskId, Int)
+  | set_time_slice(Span)
   | tick(Duration)
   | hand_over
 
@@ -42,6 +43,7 @@ pub fn make_call(edit kernel: Kernel, call: Call, edit policy: Installed<Arbitra
     :block(id) => kernel.block(id, edit policy)
     :exit(id) => kernel.exit(id, edit policy)
     :set_priority(id, priority) => kernel.set_priority(id, edit policy, priority)
+    :set_time_slice(slice) => kernel.set_time_slice(slice)
     :tick(length) => kernel.tick(length, edit policy)
     :hand_over => kernel.hand_over(edit policy)
   }

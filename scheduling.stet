@@ -24,6 +24,7 @@ pub data Options {
   wait_limit: Span,
 
   // How long the built-in policy lets a task run before it goes to the back of the line.
+  // `set_time_slice` changes this on a running kernel.
   time_slice: Span = 4ms,
 
   // One call hands over this many tasks to a new policy, or one for each core if that's more.
@@ -154,7 +155,7 @@ pub type Kernel {
   }
   claim every pub method except [tick, install, install_built_in] { @in_charge == old @in_charge }
   claim every pub method { @last_policy >= old @last_policy }
-  claim every pub method { @options == old @options }
+  claim every pub method except [set_time_slice] { @options == old @options }
   // A task keeps its priority until that's changed, and that's the one that a policy is shown.
   claim every pub method except [set_priority] { @keeps_priorities(old self) }
   claim every pub method { @has_shown_priorities(old self) }
@@ -299,6 +300,15 @@ pub fn Kernel.set_priority<P: Policy>(
   @slots.all[slot].ticket = ticket.number
   installed.policy.priority_changed(ticket, @now)
   give_ticket(edit installed, ticket, @slots.task(slot))
+}
+
+// Changes the built-in policy's time slice, whichever policy is in charge. It applies from the next
+// tick, and the time that a running task has already had counts toward it.
+pub fn Kernel.set_time_slice(edit self, time_slice: Span) {
+  claim @options == Options { ..old @options, time_slice }
+  claim identical(self, Kernel { ..old self, options: @options })
+
+  @options.time_slice = time_slice
 }
 
 // Hands over a batch, decides what each core runs, and then lets `length` pass. Afterward, `cores`

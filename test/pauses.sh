@@ -57,6 +57,7 @@ check 'wake on a wide core' "$block; policy.policy.placement = 65536" \
   'kernel.wake(task, edit policy); kernel.task(task)?.core == 65536' 65537
 check 'change a priority' 'kernel.set_priority(task, edit policy, 5)' "$change"
 check 'change a priority during a handover' "$swap" "$change"
+check 'change the time slice, and tick' "$restore; $tick" "kernel.set_time_slice(1ms); $tick"
 
 # A card takes no more work to keep, finish or read after more tasks, ticks or terms.
 current='kernel.current_card().urgent.count > 0'

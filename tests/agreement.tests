@@ -10,6 +10,7 @@ type Action =
   | block
   | exit
   | set_priority
+  | set_time_slice
   | tick
   | hand_over
   | swap
@@ -29,6 +30,7 @@ const actions: List<Action> = [
   :exit,
   :set_priority,
   :set_priority,
+  :set_time_slice,
   :tick,
   :tick,
   :tick,
@@ -113,6 +115,10 @@ fn Pair.act(edit self, action: Action) {
       @kernel.set_priority(id, edit @puppet, priority)
       @plain.set_priority(id, priority)
     }
+    :set_time_slice => {
+      @plain.options.time_slice = @rng.below(4) * 1ms
+      @kernel.set_time_slice(@plain.options.time_slice)
+    }
     :tick => @tick()
     :hand_over => {
       @kernel.hand_over(edit @puppet)
@@ -165,6 +171,7 @@ fn any_choice(plain: PlainKernel, edit rng: random.Rng) -> Choice {
 
 fn Pair.expect_agreement(self) {
   expect @kernel.now == @plain.now and @kernel.in_charge == @plain.in_charge
+  expect @kernel.options == @plain.options
   for task in @plain.tasks {
     expect @kernel.status(task.id) == task.status
     if @kernel.task(task.id) is some(real) {
