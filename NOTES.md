@@ -31,6 +31,8 @@ None.
 13. A change of priority starts and stops no task, and causes no refusal for a policy that forgets each
     ticket that's withdrawn.
 14. Changing the built-in time slice changes nothing else, so it never restarts a wait or ends a term.
+15. Under strict priority, wrapped or not, a ticket's turn depends only on what it was told of that
+    ticket.
 
 ## Other rules
 - Time passes only in `tick`, and the watch looks at the end of each, so starvation is noticed up to
@@ -80,3 +82,8 @@ None.
   they began to wait at that very moment. The next policy to be installed goes by its whole wait.
 - Under round robin, a queued task whose priority is changed keeps its place by waiting time. Its new
   ticket puts it behind any on its core that began to wait at the same instant.
+- Strict priority settles a ticket's turn when it's queued. So a notice that's passed on after its
+  ticket, out of the kernel's order, only counts from when the ticket is put back.
+- Strict priority forgets a notice when it's started again, or has one for a newer ticket in the same
+  task slot. The old ticket is stale by then, and if it's put back anyway, it goes by what it's shown
+  with.

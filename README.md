@@ -54,7 +54,14 @@ The priority can be any Int. The call fails for the same reasons as `wake`, and 
 - **`StrictPriority` treats a queued task as a newcomer,** whether it's made more urgent or less. It goes behind the tasks that are queued at its new priority, and ahead of any that become runnable there later.
 - **`RoundRobin` and the built-in policy ignore priorities.** But round robin breaks ties by ticket, so the task goes behind any on its core that began to wait at the same instant.
 
-Your own policy needs no change, so long as it forgets each ticket that's withdrawn. To learn the time of a change, implement `priority_changed`, which is optional. If your policy wraps `StrictPriority`, pass that call on. Without it, a changed task still goes behind those that are queued, but may get ahead of some that are still to be handed over.
+Your own policy needs no change, so long as it forgets each ticket that's withdrawn. To learn the time of a change, implement `priority_changed`, which is optional.
+
+## Wrapping a supplied policy
+Your policy can hold supplied ones, such as one for each tier. It can give them just some of the tickets, show them its own priorities and times, and pick tickets and put them back.
+
+**Pass `priority_changed` on to `StrictPriority`,** before the ticket's `enqueue`, as the kernel does. Without that notice, a changed task goes by its whole wait, so a promoted export runs ahead of payments that have waited less.
+- A ticket that has had a notice is a newcomer's. Its turn is the time of that notice, however often it's put back. Any other ticket goes by the priority and the `since` that it's shown with.
+- You can give every notice to every tier. One for another tier's ticket affects no other ticket, and strict priority keeps at most one notice for each task slot, so they don't pile up.
 
 ## Recovering from a fallback
 **Choose a built-in slice that fits the limit.** Under the built-in policy, a task waits while each of the others has a turn, so the longest wait settles at
@@ -195,7 +202,7 @@ These rules are about the kernel. They hold for every call that returns, under a
 - That an exited task's id never refers to a task again.
 - That no task starts ahead of one that's still to be handed over, under `StrictPriority` with equal priorities that aren't changed.
 - The rest of a card: its policy, dates and starvation, that it starts empty, how core time is split, the exact count of preemptions, each refusal's reason, each wait's length and group, ties, `total()`, `mean()` and who's still waiting. So are `card_for`, `current_card` and printing.
-- The two supplied policies and their queues, including a changed task's turn, and that round robin evens its queues out.
+- The two supplied policies and their queues, including a changed task's turn under any wrapping policy, how many notices are kept, and that round robin evens its queues out.
 
 The kernel and its cards are compared with a plain version on random calls, under a policy that often answers wrongly, and each supplied policy is compared with a plain version too. test/full_size.sh swaps and falls back with 100,000 tasks waiting, and test/busy_server.sh checks the busy server's results against those of the untuned code.
 

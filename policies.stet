@@ -4,6 +4,7 @@
 pub module
 
 import sorted { SortedMap }
+import ./notices { Notices }
 import ./ranked_queue { RankedQueue }
 import ./scheduling { Choice, Core, Policy, Span, Task, Ticket }
 import ./ticket_queue { TicketQueue }
@@ -86,16 +87,12 @@ fn RoundRobin.busiest(edit self, cores: [Core]) -> Size {
 pub type StrictPriority {
   time_slice: Duration,
   queue: RankedQueue,
-
-  // The latest time that it has heard of, so no task in the queue has a later turn.
-  clock: Span = 0s,
-  last_withdrawal: Withdrawal? = none,
+  notices: Notices = Notices(),
 
   // For each queued ticket that came from a change, the time that it has in place of `task.since`.
+  // This finds it even if it's withdrawn late, when its slot has a newer notice.
   changed_at: SortedMap<Int, Span> = SortedMap(),
 }
-
-type Withdrawal { ticket: Ticket, priority: Int }
 
 pub fn StrictPriority.new(time_slice: Duration) -> StrictPriority {
   StrictPriority { time_slice, queue: RankedQueue() }
@@ -106,22 +103,16 @@ pub StrictPriority is Policy {
   fn place(edit self, task: Task, _cores: [Core]) -> Int { task.core }
 
   inline fn enqueue(edit self, ticket: Ticket, task: Task) {
-    @clock = max(@clock, task.since)
-    var since = task.since
-    if since < @clock and @comes_from_change(ticket, task.priority) {
-      since = @clock
-      _ = @changed_at.put(ticket.number, since)
-    }
-
-    @queue.add(task.priority, ticket, since)
+    changed_at = @notices.time_of(ticket)
+    if changed_at is some(at) { _ = @changed_at.put(ticket.number, at) }
+    @queue.add(task.priority, ticket, changed_at else task.since)
   }
 
   inline fn withdraw(edit self, ticket: Ticket, task: Task) {
     @queue.remove(task.priority, ticket.number, @forget_change(ticket) else task.since)
-    @last_withdrawal = Withdrawal { ticket, priority: task.priority }
   }
 
-  fn priority_changed(edit self, _ticket: Ticket, now: Span) { @clock = now }
+  fn priority_changed(edit self, ticket: Ticket, now: Span) { @notices.add(ticket, now) }
 
   inline fn pick(edit self, _core: Size, _cores: [Core]) -> Choice {
     ticket = @queue.pop() else return :idle
@@ -133,14 +124,6 @@ pub StrictPriority is Policy {
 
   // The cores pick one after another from the same queue, so the next task would come too late.
   fn slot_to_prefetch(self, _core: Size) -> u32? { @queue.later_slot() }
-}
-
-// This doesn't rely on `priority_changed`, since a policy that wraps this one may not pass that on.
-inline fn StrictPriority.comes_from_change(self, ticket: Ticket, priority: Int) -> Bool {
-  @last_withdrawal is some(last)
-    and last.ticket.task == ticket.task
-    and last.ticket.number != ticket.number
-    and last.priority != priority
 }
 
 inline fn StrictPriority.forget_change(edit self, ticket: Ticket) -> Span? {

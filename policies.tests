@@ -69,7 +69,7 @@ test "strict priority starves a task, which runs once the built-in policy has ta
   expect kernel.status(starved) == :running(0)
 }
 
-test "strict priority keeps nothing of a change once the task has started or left" {
+test "strict priority keeps only the notice of a change once the task has started or left" {
   var kernel = Kernel(Options { core_count: 1, wait_limit: 1s })
   var strict = kernel.install(StrictPriority(1ms))
   tasks = List.filled_by(3, _ => kernel.spawn(edit strict, priority: 5))

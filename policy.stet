@@ -30,7 +30,8 @@ pub trait Policy {
   withdraw(edit self, ticket: Ticket, task: Task)
 
   // Comes between the `withdraw` and the `enqueue` of a task whose priority has been changed. It
-  // gives the new ticket and the time, which `task.since` doesn't show, as the wait goes on.
+  // gives the new ticket and the time, which `task.since` doesn't show, as the wait goes on. A
+  // policy that wraps another should pass it on, before it passes on that `enqueue`.
   priority_changed(edit self, _ticket: Ticket, _now: Span) {}
 
   // Says what an idle core should run.

@@ -59,8 +59,12 @@ pub type PlainStrictPriority {
   time_slice: Duration,
   queue: SortedMap<(Int, Turn), Ticket>,
 
-  // When each queued ticket that came from a change was issued.
-  changed_at: SortedMap<Int, Duration> = SortedMap(),
+  // The turn of each queued ticket, by its number.
+  turns: SortedMap<Int, Turn> = SortedMap(),
+
+  // For each task slot, the turn of the newest ticket that came from a change. It's kept in case a
+  // policy that wraps this one puts the ticket back.
+  changes: SortedMap<u32, Turn> = SortedMap(),
 }
 
 pub fn PlainStrictPriority.new(time_slice: Duration) -> PlainStrictPriority {
@@ -72,22 +76,28 @@ pub PlainStrictPriority is Policy {
   fn place(edit self, task: Task, _cores: [Core]) -> Int { task.core }
 
   fn enqueue(edit self, ticket: Ticket, task: Task) {
-    since = @changed_at.get(ticket.number) else task.since
-    _ = @queue.put((task.priority, (since, ticket.number)), ticket)
+    var turn: Turn = (task.since, ticket.number)
+    if @changes.get(ticket.task.slot) is some(change) and change.1 == ticket.number {
+      turn = change
+    }
+
+    _ = @turns.put(ticket.number, turn)
+    _ = @queue.put((task.priority, turn), ticket)
   }
 
   fn withdraw(edit self, ticket: Ticket, task: Task) {
-    since = @changed_at.remove(ticket.number) else task.since
-    _ = @queue.remove((task.priority, (since, ticket.number)))
+    turn = @turns.remove(ticket.number) else return
+    _ = @queue.remove((task.priority, turn))
   }
 
   fn priority_changed(edit self, ticket: Ticket, now: Span) {
-    _ = @changed_at.put(ticket.number, now)
+    if @changes.get(ticket.task.slot) is some((_, number)) and number > ticket.number { return }
+    _ = @changes.put(ticket.task.slot, (now, ticket.number))
   }
 
   fn pick(edit self, _core: Size, _cores: [Core]) -> Choice {
     ticket = @queue.pop_first()?.value else return :idle
-    _ = @changed_at.remove(ticket.number)
+    _ = @turns.remove(ticket.number)
     :steal(ticket)
   }
 

@@ -1,9 +1,10 @@
 // Changing a task's priority.
 import random
-import scheduling { Choice, Core, Installed, Kernel, Options, Policy, Task, TaskId, Ticket, Wait }
+import scheduling { Installed, Kernel, Options, Policy, Task, TaskId, Ticket, Wait }
 import scheduling/policies { RoundRobin, StrictPriority }
 import ./pauses { built_in }
 import ./puppet { Puppet, on_cores, run }
+import ./wrapped { Tiered, Wrapper }
 
 const options = Options { core_count: 1, wait_limit: 1s, time_slice: 1ms }
 
@@ -177,23 +178,12 @@ test "under round robin, a new ticket only loses a task its ties" {
   expect run(edit kernel, edit fair, ticks: 4) == [3, 2, 4, 1]
 }
 
-// A policy that wraps strict priority, and doesn't pass `priority_changed` on.
-type Wrapper { inner: StrictPriority }
-
-Wrapper is Policy {
-  fn start(edit self, core_count: Size) { @inner.start(core_count) }
-  fn place(edit self, task: Task, cores: [Core]) -> Int { @inner.place(task, cores) }
-  fn enqueue(edit self, ticket: Ticket, task: Task) { @inner.enqueue(ticket, task) }
-  fn withdraw(edit self, ticket: Ticket, task: Task) { @inner.withdraw(ticket, task) }
-  fn pick(edit self, core: Size, cores: [Core]) -> Choice { @inner.pick(core, cores) }
-  fn should_preempt(edit self, _task: Task, _ran: Duration) -> Bool { true }
-}
-
 test "under strict priority, equals start in the order that they joined their priority" (
   seed: Int,
 ) {
   expect_no_pushing_in(StrictPriority(1ms), seed)
-  expect_no_pushing_in(Wrapper { inner: StrictPriority(1ms) }, seed)
+  expect_no_pushing_in(Wrapper {}, seed)
+  expect_no_pushing_in(Tiered { urgent: StrictPriority(1ms), ordinary: StrictPriority(1ms) }, seed)
 }
 
 // This keeps one list of who joined when, and looks at no times or tickets.

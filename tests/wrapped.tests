@@ -6,9 +6,9 @@ import ./puppet { run }
 const options = Options { core_count: 1, wait_limit: 1s }
 
 // Gives priorities up to 0 to one policy, which picks first, and the rest to another.
-data Tiered<A, B> { urgent: A, ordinary: B }
+pub data Tiered<A, B> { urgent: A, ordinary: B }
 
-Tiered<A: Policy, B: Policy> is Policy {
+pub Tiered<A: Policy, B: Policy> is Policy {
   fn start(edit self, core_count: Size) {
     @urgent.start(core_count)
     @ordinary.start(core_count)
@@ -42,7 +42,7 @@ Tiered<A: Policy, B: Policy> is Policy {
 }
 
 // Passes its calls to strict priority, with the differences that a test has set.
-data Wrapper {
+pub data Wrapper {
   inner: StrictPriority = StrictPriority(1ms),
   passes_notices: Bool = true,
   ranks_by_cpu_time: Bool = false,
@@ -52,7 +52,7 @@ data Wrapper {
   tasks: Map<Int, Task> = Map(),
 }
 
-Wrapper is Policy {
+pub Wrapper is Policy {
   fn start(edit self, core_count: Size) { @inner.start(core_count) }
   fn place(edit self, task: Task, cores: [Core]) -> Int { @inner.place(task, cores) }
 
