@@ -1,7 +1,7 @@
 // The supplied policies inside policies that wrap them.
 import scheduling { Choice, Core, Installed, Kernel, Options, Policy, Span, Task, Ticket }
 import scheduling/policies { RoundRobin, StrictPriority }
-import ./puppet { run }
+import ./puppet { on_cores, run }
 
 const options = Options { core_count: 1, wait_limit: 1s }
 
@@ -148,4 +148,19 @@ test "a promoted task that's put back loses no turn because another has been spa
   _ = kernel.spawn(edit policy, priority: 0)
   held_tick(edit kernel, edit policy)
   expect run(edit kernel, edit policy, ticks: 4) == [2, 1, 3, 4]
+}
+
+test "no export runs while a payment waits in a tier of round robin" {
+  cases: List<(List<Int>, List<Int>)> = [
+    ([9, 0, 9, 0], [2, 4]),
+    ([9, 0, 0, 9, 9, 0, 9, 9], [3, 2, 6]),
+  ]
+
+  (priorities, running) = each(cases)
+  var kernel = Kernel(Options { ..options, core_count: running.size })
+  var tiered = kernel.install(Tiered { urgent: RoundRobin(1ms), ordinary: RoundRobin(1ms) })
+  for priority in priorities { _ = kernel.spawn(edit tiered, priority) }
+  kernel.tick(1ms, edit tiered)
+  expect on_cores(kernel) == running
+  expect kernel.report.refusal_count == 0
 }
