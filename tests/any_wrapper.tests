@@ -1,9 +1,9 @@
 // Calls the supplied policies as a wrapping policy might, with no kernel. They get some tickets and
 // not others, with any priorities and times, and tickets are put back or withdrawn late.
 import random
-import scheduling { Core, Policy, Span, Task, TaskId, Ticket }
-import scheduling/policies { StrictPriority }
-import ./plain_policies { PlainStrictPriority }
+import scheduling { Choice, Core, Policy, Span, Task, TaskId, Ticket }
+import scheduling/policies { RoundRobin, StrictPriority }
+import ./plain_policies { PlainRoundRobin, PlainStrictPriority }
 
 // All that a policy has been told of one ticket.
 type Told { ticket: Ticket, shown: Task, notice: Span? = none, is_held: Bool = false }
@@ -63,8 +63,56 @@ fn expect_own_turns<P: Policy>(take policy: P, seed: Int) {
     choice = policy.pick(0, [Core {}])
     first = tickets.filter(other => other.is_held).min_by(other => other.turn())?.ticket
     expect choice == if first is some(ticket) { :steal(ticket) } else { :idle }
-    if edit tickets.first_where(other => other.ticket == first) is some(picked) {
-      picked.is_held = false
+    forget_choice(edit tickets, choice)
+  }
+}
+
+test "round robin steals from its own longest queue, and is only idle when it holds no ticket" (
+  seed: Int,
+) {
+  expect_own_queues(RoundRobin(1ms), seed)
+  expect_own_queues(PlainRoundRobin(1ms), seed)
+}
+
+fn expect_own_queues<P: Policy>(take policy: P, seed: Int) {
+  var rng = random.new(seed), tickets = List<Told>()
+  core_count = 1 + rng.below(8)
+  policy.start(core_count)
+  for number in 1..=150 {
+    ticket = any_ticket(number, edit rng)
+    shown = Task { ..any_task(ticket.task, edit rng), core: rng.below(1 + rng.below(core_count)) }
+    tickets.push(Told { ticket, shown })
+
+    // It may be given a ticket that it holds already, or told to withdraw one that it doesn't hold.
+    edit told = tickets[tickets.size - 1 - rng.below(min(tickets.size, 6))]
+    told.is_held = rng.below(3) != 0
+    if told.is_held {
+      policy.enqueue(told.ticket, told.shown)
+    } else {
+      policy.withdraw(told.ticket, told.shown)
+    }
+
+    while rng.below(4) == 0 {
+      // The kernel's counts say nothing of what this policy holds.
+      cores = List.filled_by(core_count, _ => Core { queued: rng.below(5) })
+      core = rng.below(core_count)
+      choice = policy.pick(core, cores)
+      expect choice == round_robin_choice(tickets.filter(other => other.is_held), core)
+      forget_choice(edit tickets, choice)
     }
   }
+}
+
+fn round_robin_choice(held: [Told], core: Size) -> Choice {
+  first = held.min_by(told => {
+    length = held.count(other => other.shown.core == told.shown.core)
+    ((told.shown.core != core, -length, told.shown.core), told.shown.since, told.ticket.number)
+  }) else return :idle
+
+  if first.shown.core == core { :run(first.ticket) } else { :steal(first.ticket) }
+}
+
+fn forget_choice(edit tickets: List<Told>, choice: Choice) {
+  (:run(ticket) | :steal(ticket)) = choice else return
+  if edit tickets.first_where(told => told.ticket == ticket) is some(told) { told.is_held = false }
 }
