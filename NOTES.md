@@ -33,6 +33,7 @@ None.
 14. Changing the built-in time slice changes nothing else, so it never restarts a wait or ends a term.
 15. Under strict priority, wrapped or not, a ticket's turn depends only on what it was told of that
     ticket.
+16. Neither supplied policy, wrapped or not, answers idle while it holds a ticket.
 
 ## Other rules
 - Time passes only in `tick`, and the watch looks at the end of each, so starvation is noticed up to

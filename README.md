@@ -63,6 +63,8 @@ Your policy can hold supplied ones, such as one for each tier. It can give them 
 - A ticket that has had a notice is a newcomer's. Its turn is the time of that notice, however often it's put back. Any other ticket goes by the priority and the `since` that it's shown with.
 - You can give every notice to every tier. One for another tier's ticket affects no other ticket, and strict priority keeps at most one notice for each task slot, so they don't pile up.
 
+**Neither supplied policy answers `idle` while it holds a ticket,** so you can ask your tiers in order. If the asking core's queue is empty, `RoundRobin` steals from the longest of its own queues, counting only the tickets that it holds. Of equal queues, it takes the lowest core's.
+
 ## Recovering from a fallback
 **Choose a built-in slice that fits the limit.** Under the built-in policy, a task waits while each of the others has a turn, so the longest wait settles at
 
@@ -202,7 +204,7 @@ These rules are about the kernel. They hold for every call that returns, under a
 - That an exited task's id never refers to a task again.
 - That no task starts ahead of one that's still to be handed over, under `StrictPriority` with equal priorities that aren't changed.
 - The rest of a card: its policy, dates and starvation, that it starts empty, how core time is split, the exact count of preemptions, each refusal's reason, each wait's length and group, ties, `total()`, `mean()` and who's still waiting. So are `card_for`, `current_card` and printing.
-- The two supplied policies and their queues, including a changed task's turn under any wrapping policy, how many notices are kept, and that round robin evens its queues out.
+- The two supplied policies and their queues, including a changed task's turn under any wrapping policy, how many notices are kept, that neither answers `idle` while it holds a ticket, and that round robin evens its queues out.
 
 The kernel and its cards are compared with a plain version on random calls, under a policy that often answers wrongly, and each supplied policy is compared with a plain version too. test/full_size.sh swaps and falls back with 100,000 tasks waiting, and test/busy_server.sh checks the busy server's results against those of the untuned code.
 

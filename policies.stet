@@ -55,9 +55,9 @@ pub RoundRobin is Policy {
     @queues[task.core].remove(ticket.number, task.since)
   }
 
-  inline fn pick(edit self, core: Size, cores: [Core]) -> Choice {
+  inline fn pick(edit self, core: Size, _cores: [Core]) -> Choice {
     if @queues[core].pop() is some(ticket) { return :run(ticket) }
-    if @queues[@busiest(cores)].pop() is some(ticket) { :steal(ticket) } else { :idle }
+    if @queues[@busiest()].pop() is some(ticket) { :steal(ticket) } else { :idle }
   }
 
   fn should_preempt(edit self, _task: Task, ran: Duration) -> Bool { ran >= @time_slice }
@@ -66,18 +66,24 @@ pub RoundRobin is Policy {
   fn slot_to_prefetch(self, core: Size) -> u32? { @queues[core].next_slot() }
 }
 
-// Returns the first of the cores with the longest queue.
-fn RoundRobin.busiest(edit self, cores: [Core]) -> Size {
+// Returns the first of the cores with the longest queue. The kernel's counts won't do, since they
+// include the tickets of any other tier in a policy that wraps this one.
+fn RoundRobin.busiest(edit self) -> Size {
   if @lengths.is_empty() {
-    for core, state in cores {
-      @lengths.push(Length { core, queued: state.queued }, is_longer)
+    // An exact count takes work, so it's left until a queue may be the longest. Of the empty
+    // queues, only the first core's can be the answer.
+    for core, queue in @queues {
+      if queue.stored > 0 or core == 0 {
+        @lengths.push(Length { core, queued: queue.stored }, is_longer)
+      }
     }
   }
 
   loop {
     Length { core, queued } = @lengths.peek() else panic("a kernel has a core")
-    if queued == cores[core].queued { return core }
-    @lengths.replace_first(Length { core, queued: cores[core].queued }, is_longer)
+    count = @queues[core].count()
+    if queued == count { return core }
+    @lengths.replace_first(Length { core, queued: count }, is_longer)
   }
 }
 

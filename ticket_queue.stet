@@ -48,6 +48,9 @@ type Run {
 pub type TicketQueue {
   last_number: Number = 0,
 
+  // How many tickets the runs and the strays have, including those that are still to be removed.
+  pub readonly stored: Size = 0,
+
   // The run that had the first ticket at the last look. No task outside it began to wait before
   // `others_since`, and nor did one inside it if its front chunk is empty. So a pop need look no
   // further while that chunk's first task is older.
@@ -62,9 +65,16 @@ pub type TicketQueue {
 
 pub fn TicketQueue.new() -> TicketQueue { TicketQueue {} }
 
+// Counts the tickets. It has to finish the removals first, since one may find nothing to remove.
+pub inline fn TicketQueue.count(edit self) -> Size {
+  if not @removals.is_empty() { @finish_removals() }
+  @stored
+}
+
 // Adds a ticket, in place of any that has the same turn.
 pub inline fn TicketQueue.add(edit self, ticket: Ticket, since: Span) {
   micros = since.micros()
+  @stored += 1
   if ticket.number > @last_number {
     @last_number = ticket.number
     edit run = @runs[Int(micros < @runs[0].last_since)]
@@ -85,8 +95,12 @@ pub inline fn TicketQueue.remove(edit self, number: Int, since: Span) {
 
 pub inline fn TicketQueue.pop(edit self) -> Ticket? {
   edit run = @runs[@leader]
-  if run.front.live != 0 and run.front.first_since() < @others_since { return run.pop() }
-  if @others_since == no_turn.0 { none } else { @pop_from_any() }
+  if run.front.live != 0 and run.front.first_since() < @others_since {
+    @stored -= 1
+    return run.pop()
+  }
+
+  if @count() == 0 { none } else { @pop_from_any() }
 }
 
 // Guesses the slot of the task whose ticket is first.
@@ -156,14 +170,15 @@ inline fn TicketQueue.likely_run(self, since: Int) -> Size { Int(since <= @runs[
 fn TicketQueue.remove_turn(edit self, since: Micros, number: Int) {
   likely = @likely_run(since)
   for index in [likely, 1 - likely] {
-    if @runs[index].front.remove(since, number)
-        or @runs[index].back.remove(since, number)
-        or @remove_from_middle(index, @runs[index].middle_position(number), since, number) {
+    if @runs[index].front.remove(since, number) or @runs[index].back.remove(since, number) {
+      @stored -= 1
       return
     }
+
+    if @remove_from_middle(index, @runs[index].middle_position(number), since, number) { return }
   }
 
-  _ = @strays.remove((since, number))
+  if @strays.remove((since, number)) is not none { @stored -= 1 }
 }
 
 inline fn TicketQueue.remove_from_middle(
@@ -175,6 +190,7 @@ inline fn TicketQueue.remove_from_middle(
 ) -> Bool {
   edit chunk = @runs[run].middle.get(at) else return false
   if not chunk.remove(since, number) { return false }
+  @stored -= 1
   if chunk.live.count_ones() < min_chunk_tickets {
     @others_since = min(@others_since, chunk.since)
     chunk.empty_into(edit @strays)
@@ -184,15 +200,17 @@ inline fn TicketQueue.remove_from_middle(
   true
 }
 
-fn TicketQueue.pop_from_any(edit self) -> Ticket? {
-  if not @removals.is_empty() { @finish_removals() }
+fn TicketQueue.pop_from_any(edit self) -> Ticket {
+  require @removals.is_empty(), @stored > 0
+
+  @stored -= 1
   turns = [@runs[0].first_turn(), @runs[1].first_turn()]
   stray = @strays.first()?.key else no_turn
   @leader = Int(turns[1] < turns[0])
   @others_since = min(turns[1 - @leader].0, stray.0)
   if turns[@leader] < stray { return @runs[@leader].pop() }
 
-  first = try @strays.pop_first()
+  first = @strays.pop_first() else panic("a ticket that's in neither run is a stray")
   Ticket { number: first.key.1, task: first.value }
 }
 

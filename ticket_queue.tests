@@ -24,6 +24,9 @@ fn Pair.remove(edit self, since: Duration, number: Int) {
 fn Pair.pop(edit self) { expect @queue.pop() == @model.pop_first()?.value }
 
 fn Pair.drain(edit self) {
+  // Counting finishes the removals, so it's done on a copy, and the pops still meet them.
+  var counted = copy @queue
+  expect counted.count() == @model.size
   for _ in 0..=@model.size { @pop() }
 }
 

@@ -43,9 +43,9 @@ pub PlainRoundRobin is Policy {
     _ = @queues[task.core].remove((task.since, ticket.number))
   }
 
-  fn pick(edit self, core: Size, cores: [Core]) -> Choice {
+  fn pick(edit self, core: Size, _cores: [Core]) -> Choice {
     if @queues[core].pop_first() is some(entry) { return :run(entry.value) }
-    busiest = cores.find_max_by(other => other.queued) else panic("a kernel has a core")
+    busiest = @queues.find_max_by(queue => queue.size) else panic("a kernel has a core")
     if @queues[busiest].pop_first() is some(entry) { :steal(entry.value) } else { :idle }
   }
 
