@@ -1,6 +1,6 @@
 import random
 import ./scheduling { Installed, Kernel, Options, TaskId }
-import ./tests/puppet { on_cores }
+import ./tests/helpers { on_cores }
 
 test "round robin shares the cores evenly, and isn't thrown out during a handover" {
   var kernel = Kernel(Options { core_count: 4, wait_limit: 12ms, batch_size: 4 })

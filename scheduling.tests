@@ -1,4 +1,5 @@
-import ./tests/puppet { Puppet, on_cores }
+import ./tests/helpers { on_cores }
+import ./tests/puppet { Puppet }
 
 test "the built-in policy runs the longest waiter for a time slice" {
   var kernel = Kernel(Options { core_count: 2, wait_limit: 1s, time_slice: 2ms })

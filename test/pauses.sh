@@ -10,6 +10,7 @@ mkdir -p tmp
 compare() {
   stet eval tests/pauses.tests --cost > tmp/pauses.txt <<END
 import scheduling/policies { RoundRobin, StrictPriority }
+import ./helpers { built_in }
 $2; true
   $3
 END

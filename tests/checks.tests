@@ -1,5 +1,6 @@
 import scheduling { Choice, Fault, Installed, Kernel, Options, Refusal, TaskId, Ticket }
-import ./puppet { Puppet, on_cores }
+import ./helpers { on_cores }
+import ./puppet { Puppet }
 
 // Two cores, with tasks 1 and 2 queued on core 0.
 fn two_queued() -> (Kernel, Installed<Puppet>) {

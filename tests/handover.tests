@@ -1,7 +1,8 @@
 import random
 import scheduling { Installed, Kernel, Options, Policy, TaskId }
 import scheduling/policies { RoundRobin, StrictPriority }
-import ./puppet { Puppet, on_cores }
+import ./helpers { on_cores }
+import ./puppet { Puppet }
 
 // One core, with task 1 running and tasks 2 to 7 waiting since 0s. The time is 1ms.
 fn busy_kernel() -> (Kernel, List<TaskId>) {

@@ -64,11 +64,6 @@ pub fn loaded<P: Policy>(take policy: P, core_count: Size, load: Load) -> (Kerne
   (kernel, installed)
 }
 
-pub fn built_in() -> NoPolicy {
-  var kernel = Kernel(Options { core_count: 1, wait_limit: 1s })
-  kernel.install_built_in().policy
-}
-
 test "a lopsided kernel has nothing queued on half of its cores" {
   (kernel, _) = loaded(RoundRobin(1ms), 4, :lopsided)
   expect kernel.cores.map(core => core.queued) == [0, 0, 8, 8]

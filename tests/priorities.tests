@@ -2,9 +2,9 @@
 import random
 import scheduling { Installed, Kernel, Options, Policy, Task, TaskId, Ticket, Wait }
 import scheduling/policies { RoundRobin, StrictPriority }
-import ./pauses { built_in }
-import ./puppet { Puppet, on_cores, run }
-import ./wrapped { Tiered, Wrapper }
+import ./helpers { built_in, on_cores, run }
+import ./puppet { Puppet }
+import ./wrappers { Tiered, Wrapper }
 
 const options = Options { core_count: 1, wait_limit: 1s, time_slice: 1ms }
 

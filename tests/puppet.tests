@@ -1,4 +1,4 @@
-import scheduling { Choice, Core, Installed, Kernel, Policy, Refusal, Task, Ticket }
+import scheduling { Choice, Core, Policy, Refusal, Task, Ticket }
 
 // A policy that gives whatever answers a test has set, and records what it's told.
 pub data Puppet {
@@ -45,17 +45,4 @@ pub Puppet is Policy {
   fn pick(edit self, _core: Size, _cores: [Core]) -> Choice {
     if @choices.is_empty() { :idle } else { @choices.remove(0) }
   }
-}
-
-// The number of the task on each core, or 0 if it's idle.
-pub fn on_cores(kernel: Kernel) -> List<Int> {
-  kernel.cores.map(core => core.running?.number else 0)
-}
-
-// Returns the number of the task that the first core runs in each of the next ticks.
-pub fn run<P: Policy>(edit kernel: Kernel, edit policy: Installed<P>, ticks: Size) -> List<Int> {
-  List.filled_by(ticks, _ => {
-    kernel.tick(1ms, edit policy)
-    on_cores(kernel)[0]
-  })
 }

@@ -2,7 +2,7 @@
 import random
 import scheduling { Kernel, Options }
 import scheduling/policies { RoundRobin, StrictPriority }
-import ./puppet { on_cores, run }
+import ./helpers { on_cores, run }
 
 test "a shorter slice brings the waits back under the limit after a fallback" {
   var kernel = Kernel(Options { core_count: 1, wait_limit: 5ms, time_slice: 4ms })

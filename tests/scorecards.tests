@@ -3,7 +3,7 @@ import scheduling {
   Wait, Waits,
 }
 import scheduling/policies { RoundRobin, StrictPriority }
-import ./pauses { built_in }
+import ./helpers { built_in }
 import ./puppet { Puppet }
 
 const options = Options { core_count: 1, wait_limit: 1s, time_slice: 1ms }

@@ -1,6 +1,7 @@
 import scheduling { Kernel, Options, Starvation, Ticket }
 import scheduling/policies { RoundRobin }
-import ./puppet { Puppet, on_cores }
+import ./helpers { on_cores }
+import ./puppet { Puppet }
 
 const options = Options { core_count: 1, wait_limit: 10ms, time_slice: 4ms, batch_size: 1 }
 

@@ -1,0 +1,21 @@
+// Helpers that several files of tests share.
+import scheduling { Installed, Kernel, NoPolicy, Options, Policy }
+
+// Returns the built-in policy's stand-in, for a test that takes any policy.
+pub fn built_in() -> NoPolicy {
+  var kernel = Kernel(Options { core_count: 1, wait_limit: 1s })
+  kernel.install_built_in().policy
+}
+
+// The number of the task on each core, or 0 if it's idle.
+pub fn on_cores(kernel: Kernel) -> List<Int> {
+  kernel.cores.map(core => core.running?.number else 0)
+}
+
+// Returns the number of the task that the first core runs in each of the next ticks.
+pub fn run<P: Policy>(edit kernel: Kernel, edit policy: Installed<P>, ticks: Size) -> List<Int> {
+  List.filled_by(ticks, _ => {
+    kernel.tick(1ms, edit policy)
+    on_cores(kernel)[0]
+  })
+}
