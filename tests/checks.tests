@@ -2,11 +2,11 @@ import scheduling { Choice, Fault, Installed, Kernel, Options, Refusal, TaskId, 
 import ./helpers { on_cores }
 import ./puppet { Puppet }
 
-// Two cores, with tasks 1 and 2 queued on core 0.
-fn two_queued() -> (Kernel, Installed<Puppet>) {
+// Two cores, with this many tasks queued on core 0.
+fn queued(task_count: Size) -> (Kernel, Installed<Puppet>) {
   var kernel = Kernel(Options { core_count: 2, wait_limit: 1s })
   var puppet = kernel.install(Puppet {})
-  for _ in 0..2 { _ = kernel.spawn(edit puppet) }
+  for _ in 0..task_count { _ = kernel.spawn(edit puppet) }
   (kernel, puppet)
 }
 
@@ -19,7 +19,7 @@ fn choose(edit kernel: Kernel, edit puppet: Installed<Puppet>, choices: [Choice]
 }
 
 test "a task runs on the core that it's queued on, or on one that steals it" {
-  var (kernel, puppet) = two_queued()
+  var (kernel, puppet) = queued(task_count: 2)
   [first, second] = puppet.policy.tickets else panic("two tasks were spawned")
   expect choose(edit kernel, edit puppet, [:run(second), :run(first)]) == [:wrong_core(first)]
   expect on_cores(kernel) == [2, 0] and kernel.status(first.task) == :with_policy(first)
@@ -28,7 +28,7 @@ test "a task runs on the core that it's queued on, or on one that steals it" {
 }
 
 test "one ticket can't start its task on two cores" {
-  var (kernel, puppet) = two_queued()
+  var (kernel, puppet) = queued(task_count: 2)
   ticket = puppet.policy.tickets[0]
   expect choose(edit kernel, edit puppet, [:run(ticket), :steal(ticket)]) == [:stale_ticket(ticket)]
   expect on_cores(kernel) == [1, 0] and kernel.report.refusal_count == 1
@@ -37,7 +37,7 @@ test "one ticket can't start its task on two cores" {
 }
 
 test "a withdrawn ticket stays stale when its task wakes, or its slot is reused" {
-  var (kernel, puppet) = two_queued()
+  var (kernel, puppet) = queued(task_count: 2)
   [first, second] = puppet.policy.tickets else panic("two tasks were spawned")
   kernel.block(first.task, edit puppet)
   kernel.wake(first.task, edit puppet)
@@ -50,7 +50,7 @@ test "a withdrawn ticket stays stale when its task wakes, or its slot is reused"
 }
 
 test "a made-up ticket is refused" {
-  var (kernel, puppet) = two_queued()
+  var (kernel, puppet) = queued(task_count: 2)
   real = puppet.policy.tickets[0]
   unissued = Ticket { ..real, number: each(Int.min_value(), 0, 3, Int.max_value()) }
   task = each(
@@ -65,7 +65,7 @@ test "a made-up ticket is refused" {
 }
 
 test "a task that's placed on a core that doesn't exist is queued on its own" {
-  var (kernel, puppet) = two_queued()
+  var (kernel, puppet) = queued(task_count: 2)
   placement = each(-1, 2, Int.max_value())
   puppet.policy.placement = placement
   for _ in 0..2 { _ = kernel.spawn(edit puppet) }
@@ -75,7 +75,7 @@ test "a task that's placed on a core that doesn't exist is queued on its own" {
 }
 
 test "a preempted task comes back with a new ticket" {
-  var (kernel, puppet) = two_queued()
+  var (kernel, puppet) = queued(task_count: 2)
   used = puppet.policy.tickets[0]
   _ = choose(edit kernel, edit puppet, [:run(used)])
   puppet.policy.preempts = true
@@ -84,7 +84,7 @@ test "a preempted task comes back with a new ticket" {
 }
 
 test "a replaced policy can't be supplied, and its tickets are no use to its successor" {
-  var (kernel, outgoing) = two_queued()
+  var (kernel, outgoing) = queued(task_count: 2)
   ticket = outgoing.policy.tickets[1]
   var incoming = kernel.install(Puppet {})
   expect kernel.spawn(edit outgoing) fails :wrong_policy(1)
@@ -96,17 +96,9 @@ test "a replaced policy can't be supplied, and its tickets are no use to its suc
   expect choose(edit kernel, edit incoming, [:run(ticket)]) == [:stale_ticket(ticket)]
 }
 
-// Two cores, with task 1 queued on core 0.
-fn one_queued() -> (Kernel, Installed<Puppet>, Ticket) {
-  var kernel = Kernel(Options { core_count: 2, wait_limit: 1s })
-  var puppet = kernel.install(Puppet {})
-  _ = kernel.spawn(edit puppet)
-  ticket = puppet.policy.tickets[0]
-  (kernel, puppet, ticket)
-}
-
 test "the report holds the latest refusal" {
-  var (kernel, puppet, ticket) = one_queued()
+  var (kernel, puppet) = queued(task_count: 1)
+  ticket = puppet.policy.tickets[0]
   _ = choose(edit kernel, edit puppet, [:run(Ticket { ..ticket, number: 99 }), :idle])
   _ = choose(edit kernel, edit puppet, [:idle, :run(ticket)])
   expect kernel.report.refusal_count == 2
@@ -115,7 +107,8 @@ test "the report holds the latest refusal" {
 }
 
 test "a refused choice names the core that asked, in the report and to the policy" {
-  var (kernel, puppet, ticket) = one_queued()
+  var (kernel, puppet) = queued(task_count: 1)
+  ticket = puppet.policy.tickets[0]
   _ = choose(edit kernel, edit puppet, [:idle, :idle])
   _ = choose(edit kernel, edit puppet, [:idle, :run(ticket)])
   expected = Refusal { policy: 1, at: 1ms, core: 1, fault: :wrong_core(ticket) }

@@ -1,5 +1,5 @@
 // Helpers that several files of tests share.
-import scheduling { Installed, Kernel, NoPolicy, Options, Policy }
+import scheduling { Installed, Kernel, NoPolicy, Options, Policy, TaskId }
 
 // Returns the built-in policy's stand-in, for a test that takes any policy.
 pub fn built_in() -> NoPolicy {
@@ -18,4 +18,15 @@ pub fn run<P: Policy>(edit kernel: Kernel, edit policy: Installed<P>, ticks: Siz
     kernel.tick(1ms, edit policy)
     on_cores(kernel)[0]
   })
+}
+
+// Returns a kernel whose export has been promoted between two payments and a third, and the export.
+pub fn after_promotion<P: Policy>(take policy: P) -> (Kernel, Installed<P>, TaskId) {
+  var kernel = Kernel(Options { core_count: 1, wait_limit: 1s })
+  var installed = kernel.install(policy)
+  tasks = [9, 0, 0].map(priority => kernel.spawn(edit installed, priority))
+  expect run(edit kernel, edit installed, ticks: 2) == [2, 3]
+  kernel.set_priority(tasks[0], edit installed, 0)
+  _ = kernel.spawn(edit installed, priority: 0)
+  (kernel, installed, tasks[0])
 }

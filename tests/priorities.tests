@@ -2,7 +2,7 @@
 import random
 import scheduling { Installed, Kernel, Options, Policy, Task, TaskId, Ticket, Wait }
 import scheduling/policies { RoundRobin, StrictPriority }
-import ./helpers { built_in, on_cores, run }
+import ./helpers { after_promotion, built_in, on_cores, run }
 import ./puppet { Puppet }
 import ./wrappers { Tiered, Wrapper }
 
@@ -20,24 +20,13 @@ test "a promoted task runs first, and goes on running when it's demoted" {
   expect run(edit kernel, edit strict, ticks: 4) == [1, 2, 1, 2]
 }
 
-// Returns a kernel whose export has been promoted between two payments and a third, and the export.
-fn after_promotion() -> (Kernel, Installed<StrictPriority>, TaskId) {
-  var kernel = Kernel(options)
-  var strict = kernel.install(StrictPriority(1ms))
-  tasks = [9, 0, 0].map(priority => kernel.spawn(edit strict, priority))
-  expect run(edit kernel, edit strict, ticks: 2) == [2, 3]
-  kernel.set_priority(tasks[0], edit strict, 0)
-  _ = kernel.spawn(edit strict, priority: 0)
-  (kernel, strict, tasks[0])
-}
-
 test "a promoted task takes its turn as a newcomer" {
-  var (kernel, strict, _) = after_promotion()
+  var (kernel, strict, _) = after_promotion(StrictPriority(1ms))
   expect run(edit kernel, edit strict, ticks: 4) == [2, 1, 4, 3]
 }
 
 test "a promoted task can be blocked, and changed again while it's blocked" {
-  var (kernel, strict, export_job) = after_promotion()
+  var (kernel, strict, export_job) = after_promotion(StrictPriority(1ms))
   expect run(edit kernel, edit strict, ticks: 1) == [2]
   kernel.block(export_job, edit strict)
   expect run(edit kernel, edit strict, ticks: 3) == [4, 3, 2]

@@ -1,7 +1,7 @@
 // The supplied policies inside policies that wrap them.
 import scheduling { Installed, Kernel, Options, Policy }
 import scheduling/policies { RoundRobin, StrictPriority }
-import ./helpers { on_cores, run }
+import ./helpers { after_promotion, on_cores, run }
 import ./wrappers { Tiered, Wrapper }
 
 const options = Options { core_count: 1, wait_limit: 1s }
@@ -17,25 +17,16 @@ test "strict priority goes by the priorities and times that it's shown" {
   expect run(edit kernel, edit policy, ticks: 14) == List.filled(10, 2) + [1, 2, 1, 2]
 }
 
-// Promotes an export between two payments and a third, and returns the tasks that run next.
-fn turns_after_promotion<P: Policy>(take policy: P) -> List<Int> {
-  var kernel = Kernel(options)
-  var installed = kernel.install(policy)
-  tasks = [9, 0, 0].map(priority => kernel.spawn(edit installed, priority))
-  _ = run(edit kernel, edit installed, ticks: 2)
-  kernel.set_priority(tasks[0], edit installed, 0)
-  _ = kernel.spawn(edit installed, priority: 0)
-  run(edit kernel, edit installed, ticks: 4)
-}
-
 test "a task that's promoted from another tier is a newcomer" {
   tiered = Tiered { urgent: StrictPriority(1ms), ordinary: RoundRobin(1ms) }
-  expect turns_after_promotion(tiered) == [2, 1, 4, 3]
+  var (kernel, policy, _) = after_promotion(tiered)
+  expect run(edit kernel, edit policy, ticks: 4) == [2, 1, 4, 3]
 }
 
 test "a changed task goes by its whole wait unless the notice is passed on" {
-  expect turns_after_promotion(Wrapper { passes_notices: false }) == [1, 2, 4, 3]
-  expect turns_after_promotion(Wrapper {}) == [2, 1, 4, 3]
+  (passes_notices, order) = each((false, [1, 2, 4, 3]), (true, [2, 1, 4, 3]))
+  var (kernel, policy, _) = after_promotion(Wrapper { passes_notices })
+  expect run(edit kernel, edit policy, ticks: 4) == order
 }
 
 fn held_tick(edit kernel: Kernel, edit wrapper: Installed<Wrapper>) {
