@@ -54,6 +54,42 @@ test "however tasks come and go, round robin settles into fair waits" (seed: Int
   }
 }
 
+test "round robin can give one task about twice the time of its equal" {
+  expect times_of_three_on_two_cores(RoundRobin(1ms)) == [31ms, 30ms, 59ms]
+  expect times_of_three_on_two_cores(StrictPriority(1ms)) == [40ms, 40ms, 40ms]
+}
+
+fn times_of_three_on_two_cores<P: Policy>(take policy: P) -> List<Duration> {
+  var kernel = Kernel(Options { core_count: 2, wait_limit: 1s })
+  var installed = kernel.install(policy)
+  tasks = List.filled_by(3, _ => kernel.spawn(edit installed))
+  for _ in 0..60 { kernel.tick(1ms, edit installed) }
+  tasks.filter_map(id => kernel.task(id)?.cpu_time)
+}
+
+test "a burst of wakes can throw round robin out, where strict priority stays in charge" {
+  expect after_burst_of_wakes(RoundRobin(1ms)).report.last_fallback is some(fallback)
+    and (fallback.at, fallback.task.number, fallback.waited) == (23ms, 244, 7ms)
+
+  kernel = after_burst_of_wakes(StrictPriority(1ms))
+  expect kernel.in_charge == 1 and kernel.current_card().urgent.longest?.length == 3ms
+}
+
+fn after_burst_of_wakes<P: Policy>(take policy: P) -> Kernel {
+  var kernel = Kernel(Options { core_count: 64, wait_limit: 6ms, time_slice: 1ms })
+  var installed = kernel.install(policy), tasks = List<TaskId>()
+  for _ in 0..16 {
+    group = List.filled_by(16, _ => kernel.spawn(edit installed))
+    kernel.tick(1ms, edit installed)
+    for id in group { kernel.block(id, edit installed) }
+    tasks.extend(group)
+  }
+
+  for id in tasks { kernel.wake(id, edit installed) }
+  for _ in 0..20 { kernel.tick(1ms, edit installed) }
+  kernel
+}
+
 test "strict priority starves a task, which runs once the built-in policy has taken over" {
   var kernel = Kernel(Options { core_count: 1, wait_limit: 5ms, time_slice: 1ms })
   var strict = kernel.install(StrictPriority(1ms))

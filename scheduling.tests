@@ -130,6 +130,19 @@ test "the clock neither goes back nor sticks at its end" {
   expect kernel.now == end_of_time
 }
 
+test "a tick that fails says why, and lets no time pass" {
+  (length, message) = each(
+    (-1ms, "a tick can't have a negative length"),
+    (end_of_time, "the tick would take the clock past 36,000 years"),
+  )
+
+  var kernel = Kernel(Options { core_count: 1, wait_limit: 1s })
+  var plain = kernel.install_built_in(), printed = ""
+  kernel.tick(1ms, edit plain)
+  _ = kernel.tick(length, edit plain) catch error { printed = "{error}" }
+  expect printed == message and kernel.now == 1ms
+}
+
 test "errors and refusals say what went wrong" {
   task = TaskId { slot: 0, number: 7 }
   ticket = Ticket { number: 3, task }

@@ -67,6 +67,60 @@ fn expect_own_turns<P: Policy>(take policy: P, seed: Int) {
   }
 }
 
+// Tickets 1 and 2, for tasks in slots 0 and 1 that have waited since 0 ms and 1 ms.
+fn two_tickets() -> List<Told> {
+  List.filled_by(2, slot => {
+    id = TaskId { slot: u32(slot), number: slot + 1 }
+    shown = Task { id, priority: 0, core: 0, since: slot * 1ms }
+    Told { ticket: Ticket { number: slot + 1, task: id }, shown }
+  })
+}
+
+// Returns the ticket's number for each of the next picks, or 0 if it's idle.
+fn picks<P: Policy>(edit policy: P, count: Size) -> List<Int> {
+  List.filled_by(count, _ => {
+    if policy.pick(0, [Core {}]) is :run(ticket) | :steal(ticket) { ticket.number } else { 0 }
+  })
+}
+
+test "a notice that comes after its ticket only counts once the ticket is put back" {
+  expect_late_notice_deferred(StrictPriority(1ms))
+  expect_late_notice_deferred(PlainStrictPriority(1ms))
+}
+
+fn expect_late_notice_deferred<P: Policy>(take policy: P) {
+  both = two_tickets()
+  policy.start(1)
+  for told in both { policy.enqueue(told.ticket, told.shown) }
+  policy.priority_changed(both[0].ticket, 2ms)
+  expect picks(edit policy, count: 1) == [1]
+
+  policy.enqueue(both[0].ticket, both[0].shown)
+  expect picks(edit policy, count: 3) == [2, 1, 0]
+}
+
+test "once its slot has a newer notice, a ticket keeps its turn only while it stays queued" {
+  is_withdrawn = each(true, false)
+  expect_turn_outlasts_notice(StrictPriority(1ms), is_withdrawn)
+  expect_turn_outlasts_notice(PlainStrictPriority(1ms), is_withdrawn)
+}
+
+fn expect_turn_outlasts_notice<P: Policy>(take policy: P, is_withdrawn: Bool) {
+  both = two_tickets()
+  policy.start(1)
+  policy.priority_changed(both[0].ticket, 2ms)
+  for told in both { policy.enqueue(told.ticket, told.shown) }
+  policy.priority_changed(Ticket { ..both[0].ticket, number: 3 }, 3ms)
+  if is_withdrawn {
+    policy.withdraw(both[0].ticket, both[0].shown)
+    expect picks(edit policy, count: 2) == [2, 0]
+  } else {
+    expect picks(edit policy, count: 2) == [2, 1]
+    for told in both { policy.enqueue(told.ticket, told.shown) }
+    expect picks(edit policy, count: 2) == [1, 2]
+  }
+}
+
 test "round robin steals from its own longest queue, and is only idle when it holds no ticket" (
   seed: Int,
 ) {

@@ -49,6 +49,17 @@ test "a promoted task doesn't push in front of payments that are still to be han
   expect run(edit kernel, edit strict, ticks: 3) == [2, 3, 1]
 }
 
+test "the next policy to be installed goes by a promoted task's whole wait" {
+  (is_swapped, order) = each((false, [4, 2, 1, 3]), (true, [1, 4, 2, 3]))
+  var kernel = Kernel(Options { ..options, batch_size: 1 })
+  var strict = kernel.install(StrictPriority(1ms))
+  tasks = [9, 0, 0, 0].map(priority => kernel.spawn(edit strict, priority))
+  _ = run(edit kernel, edit strict, ticks: 5)
+  kernel.set_priority(tasks[0], edit strict, 0)
+  if is_swapped { strict = kernel.install(StrictPriority(1ms)) }
+  expect run(edit kernel, edit strict, ticks: 4) == order
+}
+
 test "the same priority changes nothing, but a change there and back costs a task its turn" {
   cases: List<(List<Int>, Int, List<Int>)> = [([5], 1, [1, 2, 3]), ([6, 5], 5, [2, 3, 1])]
   (changes, number, order) = each(cases)
@@ -104,6 +115,23 @@ test "a wait is urgent or ordinary by the priority that its task starts with" {
   expect card.ordinary.count == 1 and card.ordinary.longest?.task == tasks[0]
   expect card.still_waiting == 1 and card.longest_waiter == Wait { task: tasks[1], length: 1ms }
   expect card.abandoned == 0
+}
+
+test "an inherited wait stays inherited when its task is promoted" {
+  var kernel = Kernel(options)
+  var plain = kernel.install_built_in()
+  tasks = [9, 9, 9].map(priority => kernel.spawn(edit plain, priority))
+  kernel.tick(1ms, edit plain)
+  var strict = kernel.install(StrictPriority(1ms))
+  kernel.hand_over(edit strict)
+  kernel.set_priority(tasks[2], edit strict, 0)
+  expect run(edit kernel, edit strict, ticks: 1) == [3]
+
+  card = kernel.current_card()
+  expect card.inherited.count == 1
+  expect card.inherited.longest == Wait { task: tasks[2], length: 1ms }
+  expect card.urgent.count == 0 and card.ordinary.count == 0 and card.abandoned == 0
+  expect card.preemptions == 1
 }
 
 test "a change fails for a task that has exited, or a policy that has been replaced" {

@@ -2,7 +2,7 @@
 import scheduling { Installed, Kernel, Options, Policy }
 import scheduling/policies { RoundRobin, StrictPriority }
 import ./helpers { after_promotion, on_cores, run }
-import ./wrappers { Tiered, Wrapper }
+import ./wrappers { Relay, Tiered, Wrapper }
 
 const options = Options { core_count: 1, wait_limit: 1s }
 
@@ -71,4 +71,19 @@ test "no export runs while a payment waits in a tier of round robin" {
   kernel.tick(1ms, edit tiered)
   expect on_cores(kernel) == running
   expect kernel.report.refusal_count == 0
+}
+
+test "the built-in policy's stand-in runs nothing inside another policy" {
+  var kernel = Kernel(Options { ..options, core_count: 2, time_slice: 1ms })
+  stand_in = kernel.install_built_in().policy
+  var relay = kernel.install(Relay { inner: stand_in })
+  tasks = List.filled_by(3, _ => kernel.spawn(edit relay))
+  for tick in 1..=1001 {
+    expect (kernel.tick(1ms, edit relay) is none) == (tick < 1001)
+    expect on_cores(kernel) == [0, 0]
+  }
+
+  expect kernel.report.last_fallback?.task == tasks[0]
+  kernel.tick(1ms, edit relay)
+  expect on_cores(kernel) == [1, 2]
 }

@@ -1,6 +1,24 @@
 // Policies that wrap others, for any test to use.
-import scheduling { Choice, Core, Policy, Span, Task, Ticket }
+import scheduling { Choice, Core, Policy, Refusal, Span, Task, Ticket }
 import scheduling/policies { StrictPriority }
+
+// Passes every call on as it is.
+pub data Relay<P> { inner: P }
+
+pub Relay<P: Policy> is Policy {
+  fn start(edit self, core_count: Size) { @inner.start(core_count) }
+  fn place(edit self, task: Task, cores: [Core]) -> Int { @inner.place(task, cores) }
+  fn enqueue(edit self, ticket: Ticket, task: Task) { @inner.enqueue(ticket, task) }
+  fn withdraw(edit self, ticket: Ticket, task: Task) { @inner.withdraw(ticket, task) }
+  fn priority_changed(edit self, ticket: Ticket, now: Span) { @inner.priority_changed(ticket, now) }
+  fn pick(edit self, core: Size, cores: [Core]) -> Choice { @inner.pick(core, cores) }
+  fn refused(edit self, refusal: Refusal) { @inner.refused(refusal) }
+  fn slot_to_prefetch(self, core: Size) -> u32? { @inner.slot_to_prefetch(core) }
+
+  fn should_preempt(edit self, task: Task, ran: Duration) -> Bool {
+    @inner.should_preempt(task, ran)
+  }
+}
 
 // Gives priorities up to 0 to one policy, which picks first, and the rest to another.
 pub data Tiered<A, B> { urgent: A, ordinary: B }
