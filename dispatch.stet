@@ -5,15 +5,11 @@ part of scheduling
 fn Kernel.schedule<P: Policy>(edit self, edit installed: Installed<P>) {
   require @in_charge is not none
   claim every id: TaskId { @carries_over(old self, id) }
-  claim @has_told_policy(old self) and give_ticket.calls.size == @last_ticket - old @last_ticket
-  claim @keeps_priorities(old self) and @has_shown_priorities(old self)
   claim @runs_only_valid_choices(old self)
-  claim @has_reported_refusals(old self)
   claim @has_started_backlog_in_order(old self)
   claim every core in 0..@cores.size { @has_asked_for(core) }
   claim @has_only_stopped_when_told(old self)
   claim @has_advanced_handover(old self)
-  claim @has_counted_turns(old self) and @has_counted_refusals(old self)
   claim every at in 0..old @backlog {
     status = @status((old self).in_backlog(at))
     if at >= @full_batch() { status is not :with_policy(_) } else { status != :with_built_in }
@@ -22,6 +18,8 @@ fn Kernel.schedule<P: Policy>(edit self, edit installed: Installed<P>) {
   claim if @has_idle_core() {
     every id: TaskId { @status(id) != :with_built_in }
   }
+
+  claim @has_done_bookkeeping(old self)
 
   @hand_over_batch(edit installed)
 
@@ -35,10 +33,7 @@ simd fn Kernel.preempt<P: Policy>(edit self, edit installed: Installed<P>) {
   require @in_charge is not none
   claim @has_only_preempted(old self) and @has_only_stopped_when_told(old self)
   claim @line.passed == old @line.passed
-  claim @has_counted_turns(old self) and @has_counted_refusals(old self)
-  claim @has_reported_refusals(old self)
-  claim @has_told_policy(old self) and give_ticket.calls.size == @last_ticket - old @last_ticket
-  claim @keeps_priorities(old self) and @has_shown_priorities(old self)
+  claim @has_done_bookkeeping(old self)
 
   for core in 0..@cores.size {
     invariant @has_only_preempted(old self) and @has_only_stopped_when_told(old self)
@@ -66,10 +61,7 @@ inline fn Kernel.requeue<P: Policy>(
 ) {
   proved require @in_charge is not none and @cores.get(core)?.running == id
   claim @has_just_queued(id) and @keeps_all_but(old self, id)
-  claim @has_counted_turns(old self) and @has_counted_refusals(old self)
-  claim @has_reported_refusals(old self)
-  claim @has_told_policy(old self) and give_ticket.calls.size == @last_ticket - old @last_ticket
-  claim @keeps_priorities(old self) and @has_shown_priorities(old self)
+  claim @has_done_bookkeeping(old self)
 
   @stop(id.slot, core)
   @begin_wait(id.slot)
@@ -84,8 +76,7 @@ simd fn Kernel.fill_idle_cores<P: Policy>(edit self, edit installed: Installed<P
   claim @has_started_backlog_in_order(old self)
   claim every core in 0..@cores.size { @has_asked_for(core) }
   claim @backlog <= old @backlog and (@backlog == 0 or not @has_idle_core())
-  claim @has_counted_turns(old self) and @has_counted_refusals(old self)
-  claim @has_reported_refusals(old self)
+  claim @has_done_bookkeeping(old self)
   claim @has_only_started(old self)
 
   for core in 0..@cores.size {
@@ -122,7 +113,6 @@ inline fn Kernel.fill<P: Policy>(edit self, core: Size, edit installed: Installe
   claim @has_only_run_chosen(old self)
   claim @has_started_backlog_in_order(old self)
   claim @has_asked_for(core)
-  claim @has_reported_refusals(old self)
   claim every give_refusal(_, refusal) returned _ {
     refusal.policy == installed.id and refusal.at == @now and refusal.core == core
   }
@@ -130,7 +120,7 @@ inline fn Kernel.fill<P: Policy>(edit self, core: Size, edit installed: Installe
   claim @backlog <= old @backlog and (@backlog == 0 or @cores[core].running is not none)
   claim @keeps_other_cores(old self, core)
   claim @line.passed >= old @line.passed - 1
-  claim @has_counted_turns(old self) and @has_counted_refusals(old self)
+  claim @has_done_bookkeeping(old self)
 
   choice = ask_to_pick(edit installed, core, @cores)
   if installed.policy.slot_to_prefetch(core) is some(slot) { @slots.all.prefetch(slot) }

@@ -34,10 +34,7 @@ pub fn Kernel.hand_over<P: Policy>(edit self, edit installed: Installed<P>) fail
 simd fn Kernel.hand_over_batch<P: Policy>(edit self, edit installed: Installed<P>) {
   claim @has_handed_over(old self, min(@full_batch(), old @backlog))
   claim @backlog == 0 or @line.passed >= @cores.size
-  claim @has_counted_turns(old self) and @has_counted_refusals(old self)
-  claim @has_reported_refusals(old self)
-  claim @has_told_policy(old self) and give_ticket.calls.size == @last_ticket - old @last_ticket
-  claim @keeps_priorities(old self) and @has_shown_priorities(old self)
+  claim @has_done_bookkeeping(old self)
 
   // Every core may pick in one tick. With fewer tasks than that, the policy would run out of long
   // waiters, and start newer tasks ahead of the backlog.
@@ -97,10 +94,10 @@ inline fn Kernel.offer<P: Policy>(edit self, slot: u32, edit installed: Installe
   claim @status(@slots.id(slot)) == (old self).status(@slots.id(slot))
     and @slots.all[slot].ticket == (old @slots).all[slot].ticket
     and @slots.all[slot].since == (old @slots).all[slot].since
+  claim @has_kept_records(old self)
+
+  // The ticket was issued before this call, so these take the place of `has_given_tickets`.
   claim give_ticket.calls.size == 1
-  claim @keeps_priorities(old self) and @has_shown_priorities(old self)
-  claim @has_counted_turns(old self) and @has_counted_refusals(old self)
-  claim @has_reported_refusals(old self)
   claim any give_ticket(_, ticket, task) returned _ {
     ticket == Ticket { number: @slots.all[slot].ticket, task: @slots.id(slot) }
       and task.id == ticket.task

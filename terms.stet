@@ -328,3 +328,22 @@ spec fn Kernel.has_only_abandoned(self, before: Kernel, id: TaskId) -> Bool {
   @scorebook.current.abandoned == earlier.abandoned + Int(before.waiting_since(id) is not none)
     and Scorecard { ..@scorebook.current, abandoned: earlier.abandoned } == earlier
 }
+
+// What each step of a tick under a policy has to do, besides its own job.
+spec fn Kernel.has_done_bookkeeping(self, before: Kernel) -> Bool {
+  @has_kept_records(before) and @has_given_tickets(before)
+}
+
+// Whether turns and refusals have been counted and reported, and priorities kept and shown.
+spec fn Kernel.has_kept_records(self, before: Kernel) -> Bool {
+  @has_counted_turns(before)
+    and @has_counted_refusals(before)
+    and @has_reported_refusals(before)
+    and @keeps_priorities(before)
+    and @has_shown_priorities(before)
+}
+
+// Whether the policy has been given each ticket that was issued, once.
+spec fn Kernel.has_given_tickets(self, before: Kernel) -> Bool {
+  @has_told_policy(before) and give_ticket.calls.size == @last_ticket - before.last_ticket
+}
