@@ -3,8 +3,7 @@
 
 pub module
 
-import sorted { SortedMap }
-import ./notices { Notices }
+import ./change_times { ChangeTimes }
 import ./ranked_queue { RankedQueue }
 import ./scheduling { Choice, Core, Policy, Span, Task, Ticket }
 import ./ticket_queue { TicketQueue }
@@ -93,11 +92,7 @@ fn RoundRobin.busiest(edit self) -> Size {
 pub type StrictPriority {
   time_slice: Duration,
   queue: RankedQueue,
-  notices: Notices = Notices(),
-
-  // For each queued ticket that came from a change, the time that it has in place of `task.since`.
-  // This finds it even if it's withdrawn late, when its slot has a newer notice.
-  changed_at: SortedMap<Int, Span> = SortedMap(),
+  change_times: ChangeTimes = ChangeTimes(),
 }
 
 pub fn StrictPriority.new(time_slice: Duration) -> StrictPriority {
@@ -109,20 +104,22 @@ pub StrictPriority is Policy {
   fn place(edit self, task: Task, _cores: [Core]) -> Int { task.core }
 
   inline fn enqueue(edit self, ticket: Ticket, task: Task) {
-    changed_at = @notices.time_of(ticket)
-    if changed_at is some(at) { _ = @changed_at.put(ticket.number, at) }
-    @queue.add(task.priority, ticket, changed_at else task.since)
+    since = @change_times.enter_queue(ticket) else task.since
+    @queue.add(task.priority, ticket, since)
   }
 
   inline fn withdraw(edit self, ticket: Ticket, task: Task) {
-    @queue.remove(task.priority, ticket.number, @forget_change(ticket) else task.since)
+    since = @change_times.leave_queue(ticket) else task.since
+    @queue.remove(task.priority, ticket.number, since)
   }
 
-  fn priority_changed(edit self, ticket: Ticket, now: Span) { @notices.add(ticket, now) }
+  fn priority_changed(edit self, ticket: Ticket, now: Span) {
+    @change_times.add_notice(ticket, now)
+  }
 
   inline fn pick(edit self, _core: Size, _cores: [Core]) -> Choice {
     ticket = @queue.pop() else return :idle
-    _ = @forget_change(ticket)
+    _ = @change_times.leave_queue(ticket)
     :steal(ticket)
   }
 
@@ -130,8 +127,4 @@ pub StrictPriority is Policy {
 
   // The cores pick one after another from the same queue, so the next task would come too late.
   fn slot_to_prefetch(self, _core: Size) -> u32? { @queue.later_slot() }
-}
-
-inline fn StrictPriority.forget_change(edit self, ticket: Ticket) -> Span? {
-  if @changed_at.is_empty() { none } else { @changed_at.remove(ticket.number) }
 }

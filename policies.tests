@@ -114,10 +114,10 @@ test "strict priority keeps only the notice of a change once the task has starte
     for id in tasks { kernel.set_priority(id, edit strict, priority) }
   }
 
-  expect strict.policy.changed_at.size == 2
+  expect strict.policy.change_times.for_withdrawal.size == 2
   kernel.exit(tasks[1], edit strict)
   kernel.tick(1ms, edit strict)
-  expect strict.policy.changed_at.is_empty()
+  expect strict.policy.change_times.for_withdrawal.is_empty()
 }
 
 type Supplied = built_in | round_robin | strict

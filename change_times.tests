@@ -7,13 +7,15 @@ fn ticket_for(number: Int, slot_count: Size) -> Ticket {
 
 test "as tasks come and go, only each slot's newest notice is kept" {
   slot_count = 2 * page_size
-  var notices = Notices()
-  for number in 1..=5 * slot_count { notices.add(ticket_for(number, slot_count), number * 1ms) }
+  var times = ChangeTimes()
+  for number in 1..=5 * slot_count {
+    times.add_notice(ticket_for(number, slot_count), number * 1ms)
+  }
 
-  expect notices.pages.size == 2
+  expect times.for_enqueue.size == 2
   for number in 1..=6 * slot_count {
     is_kept = 4 * slot_count < number <= 5 * slot_count
-    expect notices.time_of(ticket_for(number, slot_count))
+    expect times.time_of_notice(ticket_for(number, slot_count))
       == if is_kept { number * 1ms } else { none }
   }
 }
