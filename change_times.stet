@@ -3,8 +3,7 @@
 
 import sorted { SortedMap }
 import ./scheduling { Span, Ticket }
-
-const page_size = 1024
+import ./slot_table { SlotTable }
 
 type Notice { number: Int, at: Span }
 
@@ -12,7 +11,7 @@ pub type ChangeTimes {
   // Each slot's newest notice. It outlasts a pick or a withdrawal, since a wrapping policy may put
   // the ticket back, and nothing says when another tier is done with a ticket. A slot has one good
   // ticket at most, so one notice for each is enough, and bounds the memory.
-  for_enqueue: List<List<Notice?>> = [],
+  for_enqueue: SlotTable<Notice?> = SlotTable(),
 
   // No ticket with a higher number has had a notice, which spares most of them a fetch from memory.
   last_noticed: Int = 0,
@@ -26,11 +25,9 @@ pub fn ChangeTimes.new() -> ChangeTimes { ChangeTimes {} }
 
 // This doesn't move a ticket that's queued already.
 pub fn ChangeTimes.add_notice(edit self, ticket: Ticket, at: Span) {
-  (page, offset) = position(ticket)
-  if page >= @for_enqueue.size { @for_enqueue.grow_to(page + 1, []) }
-  if offset >= @for_enqueue[page].size { @for_enqueue[page].grow_to(offset + 1, none) }
-  if @for_enqueue[page][offset] is some(kept) and kept.number > ticket.number { return }
-  @for_enqueue[page][offset] = Notice { number: ticket.number, at }
+  slot = ticket.task.slot
+  if @for_enqueue.get(slot) is some(some(kept)) and kept.number > ticket.number { return }
+  @for_enqueue.set(slot, Notice { number: ticket.number, at }, blank: none)
   @last_noticed = max(@last_noticed, ticket.number)
 }
 
@@ -48,13 +45,6 @@ pub inline fn ChangeTimes.leave_queue(edit self, ticket: Ticket) -> Span? {
 
 inline fn ChangeTimes.time_of_notice(self, ticket: Ticket) -> Span? {
   if ticket.number > @last_noticed { return none }
-  (page, offset) = position(ticket)
-  notices = try @for_enqueue.get(page)
-  if offset >= notices.size { return none }
-  notice = try notices[offset]
+  some(some(notice)) = @for_enqueue.get(ticket.task.slot) else return none
   if notice.number == ticket.number { notice.at } else { none }
-}
-
-inline fn position(ticket: Ticket) -> (Size, Size) {
-  (Int(ticket.task.slot) / page_size, Int(ticket.task.slot) % page_size)
 }

@@ -7,6 +7,7 @@ pub module
 part tasks, slots, policy, checks, dispatch, handover, watch, waits, waits_proved, scorecards, terms
 
 import ./growth { push_smoothly }
+import ./slot_table { SlotTable }
 import ./wait_line { Place, WaitLine, block_size }
 
 // This is the longest Duration. Past it the clock would stand still.

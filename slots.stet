@@ -15,8 +15,6 @@ const exited: State = block_size + 2
 const wide_core: u16 = 0xffff
 const wide_priority: i8 = -128
 
-const page_size = 1024
-
 type Slot {
   number: Int,
 
@@ -37,10 +35,10 @@ inline fn Slot.is_waiting(self) -> Bool { @state < running }
 type Slots {
   all: List<Slot> = [],
 
-  // These are indexed by slot, and stay empty unless they're needed. So that the first wide value
-  // doesn't cause a pause, the cores grow along with the slots, and the priorities are in pages.
+  // These are indexed by slot, and stay empty unless they're needed. The cores grow along with the
+  // slots, so that the first wide one doesn't cause a pause.
   wide_cores: List<Size> = [],
-  wide_priorities: List<List<Int>> = [],
+  wide_priorities: SlotTable<Int> = SlotTable(),
 }
   claim every index, slot in @all {
     if slot.core == wide_core { index < @wide_cores.size }
@@ -80,20 +78,13 @@ inline fn Slots.set_core(edit self, slot: u32, core: Size) {
 inline fn Slots.priority(self, slot: u32) -> Int {
   priority = @all[slot].priority
   if priority != wide_priority { return priority }
-  @wide_priorities[slot / page_size][slot % page_size]
+  @wide_priorities.get(slot) else panic("a wide priority is in the table")
 }
 
 inline fn Slots.set_priority(edit self, slot: u32, priority: Int) {
   narrow = i8.of(priority) else wide_priority
   @all[slot].priority = narrow
-  if narrow == wide_priority { set_wide_priority(edit @wide_priorities, slot, priority) }
-}
-
-fn set_wide_priority(edit pages: List<List<Int>>, slot: u32, priority: Int) {
-  (page, at) = (Int(slot) / page_size, Int(slot) % page_size)
-  if page >= pages.size { pages.grow_to(page + 1, []) }
-  if at >= pages[page].size { pages[page].grow_to(at + 1, 0) }
-  pages[page][at] = priority
+  if narrow == wide_priority { @wide_priorities.set(slot, priority, blank: 0) }
 }
 
 // Returns a task that isn't running, or a running one as it was when it started.
