@@ -6,12 +6,11 @@ pub module
 
 part tasks, slots, policy, checks, dispatch, handover, watch, waits, waits_proved, scorecards, terms
 
+import ./durations { Micros, longest_duration, max_micros }
 import ./growth { push_smoothly }
 import ./slot_table { SlotTable }
 import ./wait_line { Place, WaitLine, block_size }
 
-// This is the longest Duration. Past it the clock would stand still.
-const end_of_time = (1 << 60) * 1us
 const max_slots = 0xffff_ffff
 
 pub type Count = Int where it >= 1
@@ -321,7 +320,7 @@ pub fn Kernel.tick<P: Policy>(
   edit installed: Installed<P>,
 ) -> ignorable Starvation? fails Error {
   claim fails
-    == (not (old self).accepts(old installed.id) or not 0s <= length <= end_of_time - old @now)
+    == (not (old self).accepts(old installed.id) or not 0s <= length <= longest_duration - old @now)
   claim if succeeds { @now == old @now + length }
 
   // No task is lost, and none has its wait restarted without some time on a core.
@@ -383,7 +382,7 @@ pub fn Kernel.tick<P: Policy>(
 
   @check_supplied(installed.id)
   if length < 0s { fail :negative_time }
-  if length > end_of_time - @now { fail :out_of_time }
+  if length > longest_duration - @now { fail :out_of_time }
 
   if @in_charge is none { @schedule_built_in() } else { @schedule(edit installed) }
   @scorebook.current.core_time.add_tick(length, @cores, @line.size)

@@ -124,16 +124,16 @@ test "the clock neither goes back nor sticks at its end" {
   var kernel = Kernel(Options { core_count: 1, wait_limit: 1s })
   var plain = kernel.install_built_in()
   expect kernel.tick(-1us, edit plain) fails :negative_time
-  kernel.tick(end_of_time - 1us, edit plain)
+  kernel.tick(longest_duration - 1us, edit plain)
   expect kernel.tick(2us, edit plain) fails :out_of_time
   kernel.tick(1us, edit plain)
-  expect kernel.now == end_of_time
+  expect kernel.now == longest_duration
 }
 
 test "a tick that fails says why, and lets no time pass" {
   (length, message) = each(
     (-1ms, "a tick can't have a negative length"),
-    (end_of_time, "the tick would take the clock past 36,000 years"),
+    (longest_duration, "the tick would take the clock past 36,000 years"),
   )
 
   var kernel = Kernel(Options { core_count: 1, wait_limit: 1s })

@@ -293,7 +293,7 @@ spec fn Scorecard.adds_up(self, until: Duration, core_count: Int) -> Bool {
   busy >= 0s
     and wasted >= 0s
     and spare >= 0s
-    and (whole > end_of_time.micros() or busy.micros() + wasted.micros() + spare.micros() == whole)
+    and (whole > max_micros or busy.micros() + wasted.micros() + spare.micros() == whole)
 }
 
 spec fn Scorecard.started(self) -> Int { @inherited.count + @urgent.count + @ordinary.count }

@@ -5,6 +5,7 @@
 // ticket that fits neither. A run is kept in small chunks, so no call copies or clears much.
 
 import sorted { SortedMap }
+import ./durations { Micros }
 import ./scheduling { Span, TaskId, Ticket }
 
 // A chunk's `live` has a bit for each entry.
@@ -17,7 +18,6 @@ const min_chunk_tickets = 4
 const max_removals = 16
 
 // The ranges spare the queue most of its overflow checks.
-type Micros = Int where 0 <= it <= 1 << 60
 type Number = Int where it >= 0
 type RunIndex = Int where 0 <= it <= 1
 

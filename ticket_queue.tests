@@ -1,4 +1,5 @@
 import random
+import ./durations { longest_duration }
 
 // How a run of the test draws its tickets.
 type Mix = handover | odd | thinning
@@ -71,7 +72,7 @@ test "the queue agrees with a sorted map" (seed: Int, mix: Mix) {
 
 test "the queue takes the extremes of numbers and times" {
   var pair = Pair {}
-  times = [0s, 1us, (1 << 60) * 1us]
+  times = [0s, 1us, longest_duration]
   numbers = [Int.min_value(), -1, 0, 1, Int.max_value()]
   for since in times {
     for number in numbers { pair.add(since, number) }

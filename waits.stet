@@ -9,8 +9,6 @@ part of scheduling
 // The last of these has the longest Duration.
 const max_buckets = 465
 
-type Micros = Int where 0 <= it <= 1 << 60
-
 pub data Wait { task: TaskId, length: Span }
 
 Wait is Shown {
@@ -44,7 +42,7 @@ Waits is Shown {
 }
 
 // A total that's too large for a Duration stays at the longest one.
-pub fn Waits.total(self) -> Duration { Int(min(@total_micros, end_of_time.micros())) * 1us }
+pub fn Waits.total(self) -> Duration { Int(min(@total_micros, max_micros)) * 1us }
 
 // Rounds down to a microsecond, and returns none if there are no waits.
 pub fn Waits.mean(self) -> Duration? {

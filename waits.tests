@@ -27,9 +27,9 @@ test "the longest of equal waits is the first" {
 }
 
 test "a total stays at the longest duration, and the mean is still right" {
-  waits = waits_of(List.filled(20, end_of_time) + List.filled(20, 0s))
-  expect waits.total() == end_of_time and waits.mean() == end_of_time / 2
-  expect waits.percentile(500) == 0s and waits.percentile(501) == end_of_time
+  waits = waits_of(List.filled(20, longest_duration) + List.filled(20, 0s))
+  expect waits.total() == longest_duration and waits.mean() == longest_duration / 2
+  expect waits.percentile(500) == 0s and waits.percentile(501) == longest_duration
   expect waits.buckets.size == 465
 }
 
@@ -37,7 +37,7 @@ test "a percentile is close on both sides of every bucket's edge" {
   for shift in 0..57 {
     for leading in 1..=16 {
       for length in [(leading << shift) * 1us - 1us, (leading << shift) * 1us] {
-        expect waits_of([end_of_time, length]).percentile(500) is some(median)
+        expect waits_of([longest_duration, length]).percentile(500) is some(median)
           and length <= median <= length + length / 8
       }
     }

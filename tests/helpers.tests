@@ -1,6 +1,9 @@
 // Helpers that several files of tests share.
 import scheduling { Installed, Kernel, NoPolicy, Options, Policy, TaskId }
 
+// The package's own constant is private. `from_ms` stops at the longest Duration.
+pub const longest_duration = Duration.from_ms(Int.max_value())
+
 // Returns the built-in policy's stand-in, for a test that takes any policy.
 pub fn built_in() -> NoPolicy {
   var kernel = Kernel(Options { core_count: 1, wait_limit: 1s })

@@ -2,7 +2,7 @@
 import random
 import scheduling { Kernel, Options }
 import scheduling/policies { RoundRobin, StrictPriority }
-import ./helpers { on_cores, run }
+import ./helpers { longest_duration, on_cores, run }
 
 test "a shorter slice brings the waits back under the limit after a fallback" {
   var kernel = Kernel(Options { core_count: 1, wait_limit: 5ms, time_slice: 4ms })
@@ -62,6 +62,6 @@ test "a new slice is only the built-in policy's, and lasts through installs and 
   expect run(edit kernel, edit plain, ticks: 2) == [2, 1]
 
   // This is the longest slice, and the task that's running gets it too.
-  kernel.set_time_slice((1 << 60) * 1us)
+  kernel.set_time_slice(longest_duration)
   expect run(edit kernel, edit plain, ticks: 5) == [1, 1, 1, 1, 1]
 }

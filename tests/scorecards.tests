@@ -3,11 +3,10 @@ import scheduling {
   Wait, Waits,
 }
 import scheduling/policies { RoundRobin, StrictPriority }
-import ./helpers { built_in }
+import ./helpers { built_in, longest_duration }
 import ./puppet { Puppet }
 
 const options = Options { core_count: 1, wait_limit: 1s, time_slice: 1ms }
-const longest_duration = (1 << 60) * 1us
 
 // A wait's task number and length.
 fn who(wait: Wait?) -> (Int, Duration)? {
