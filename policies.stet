@@ -6,7 +6,7 @@ pub module
 import ./change_times { ChangeTimes }
 import ./ranked_queue { RankedQueue }
 import ./scheduling { Choice, Core, Policy, Span, Task, Ticket }
-import ./ticket_queue { TicketQueue }
+import ./ticket_queue { TicketQueue, Turn }
 
 // Gives each core a queue, whose tasks take turns. A core with an empty queue steals from the
 // longest one.
@@ -46,12 +46,12 @@ pub RoundRobin is Policy {
   }
 
   inline fn enqueue(edit self, ticket: Ticket, task: Task) {
-    @queues[task.core].add(ticket, task.since)
+    @queues[task.core].add(Turn(ticket, task.since), ticket.task)
     @lengths.clear()
   }
 
   inline fn withdraw(edit self, ticket: Ticket, task: Task) {
-    @queues[task.core].remove(ticket.number, task.since)
+    @queues[task.core].remove(Turn(ticket, task.since))
   }
 
   inline fn pick(edit self, core: Size, _cores: [Core]) -> Choice {
@@ -105,12 +105,12 @@ pub StrictPriority is Policy {
 
   inline fn enqueue(edit self, ticket: Ticket, task: Task) {
     since = @change_times.enter_queue(ticket) else task.since
-    @queue.add(task.priority, ticket, since)
+    @queue.add(task.priority, Turn(ticket, since), ticket.task)
   }
 
   inline fn withdraw(edit self, ticket: Ticket, task: Task) {
     since = @change_times.leave_queue(ticket) else task.since
-    @queue.remove(task.priority, ticket.number, since)
+    @queue.remove(task.priority, Turn(ticket, since))
   }
 
   fn priority_changed(edit self, ticket: Ticket, now: Span) {

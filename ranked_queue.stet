@@ -4,7 +4,7 @@
 // which is its lane. Any further ranks share a sorted map.
 
 import sorted { SortedMap }
-import ./scheduling { Span, TaskId, Ticket }
+import ./scheduling { TaskId, Ticket }
 import ./ticket_queue { TicketQueue, Turn }
 
 const max_lanes = 64
@@ -23,20 +23,20 @@ pub type RankedQueue {
 
 pub fn RankedQueue.new() -> RankedQueue { RankedQueue {} }
 
-pub inline fn RankedQueue.add(edit self, rank: Int, ticket: Ticket, since: Span) {
+pub inline fn RankedQueue.add(edit self, rank: Int, turn: Turn, task: TaskId) {
   if @lane_for(rank) is some(at) {
     @first_busy = min(@first_busy, at)
-    @lanes[at].queue.add(ticket, since)
+    @lanes[at].queue.add(turn, task)
   } else {
-    _ = @others.put((rank, (since.micros(), ticket.number)), ticket.task)
+    _ = @others.put((rank, turn), task)
   }
 }
 
-pub fn RankedQueue.remove(edit self, rank: Int, number: Int, since: Span) {
+pub fn RankedQueue.remove(edit self, rank: Int, turn: Turn) {
   if @lane_for(rank) is some(at) {
-    @lanes[at].queue.remove(number, since)
+    @lanes[at].queue.remove(turn)
   } else {
-    _ = @others.remove((rank, (since.micros(), number)))
+    _ = @others.remove((rank, turn))
   }
 }
 
@@ -51,8 +51,8 @@ pub inline fn RankedQueue.pop(edit self) -> Ticket? {
   }
 
   first = try @others.pop_first()
-  (_, (_, number)) = first.key
-  Ticket { number, task: first.value }
+  (_, turn) = first.key
+  Ticket { number: turn.number, task: first.value }
 }
 
 pub inline fn RankedQueue.later_slot(self) -> u32? {

@@ -5,7 +5,7 @@
 // ticket that fits neither. A run is kept in small chunks, so no call copies or clears much.
 
 import sorted { SortedMap }
-import ./durations { Micros }
+import ./durations { Micros, max_micros }
 import ./scheduling { Span, TaskId, Ticket }
 
 // A chunk's `live` has a bit for each entry.
@@ -21,11 +21,18 @@ const max_removals = 16
 type Number = Int where it >= 0
 type RunIndex = Int where 0 <= it <= 1
 
-// When a task began to wait, in microseconds, and its ticket's number.
-pub type Turn = (Int, Int)
+// A ticket's place in the order: when its task began to wait, in microseconds, and then its number.
+pub data Turn { since: Int where 0 <= it <= max_micros + 1, number: Int }
 
-// This comes after every real turn.
-const no_turn: Turn = (Int.max_value(), 0)
+Turn is Ordered
+
+pub inline fn Turn.new(ticket: Ticket, since: Span) -> Turn {
+  Turn { since: since.micros(), number: ticket.number }
+}
+
+// This comes after every real turn, since it's one past the last of the Micros. An optional in its
+// place would add a quarter to the work of `pop_from_any`.
+const no_turn = Turn { since: max_micros + 1, number: 0 }
 
 // The turns are apart from the tasks, so that a search for one reads little memory.
 type Entries {
@@ -55,12 +62,12 @@ pub type TicketQueue {
   // `others_since`, and nor did one inside it if its front chunk is empty. So a pop need look no
   // further while that chunk's first task is older.
   leader: RunIndex = 0,
-  others_since: Int = no_turn.0,
+  others_since: Int = no_turn.since,
   runs: [Run; 2] = [Run {}, Run {}],
   strays: SortedMap<Turn, TaskId> = SortedMap(),
 
   // These turns are still to be removed. None is earlier than `others_since`.
-  removals: List<(Micros, Int)> = [],
+  removals: List<Turn> = [],
 }
 
 pub fn TicketQueue.new() -> TicketQueue { TicketQueue {} }
@@ -71,25 +78,24 @@ pub inline fn TicketQueue.count(edit self) -> Size {
   @stored
 }
 
-// Adds a ticket, in place of any that has the same turn.
-pub inline fn TicketQueue.add(edit self, ticket: Ticket, since: Span) {
-  micros = since.micros()
+// Adds a task's ticket, in place of any that has the same turn.
+pub inline fn TicketQueue.add(edit self, turn: Turn, task: TaskId) {
   @stored += 1
-  if ticket.number > @last_number {
-    @last_number = ticket.number
-    edit run = @runs[Int(micros < @runs[0].last_since)]
-    if run.append(ticket, micros) { return }
-    @add_outside_chunk(ticket, micros)
+  if turn.number > @last_number {
+    @last_number = turn.number
+    edit run = @runs[Int(turn.since < @runs[0].last_since)]
+    if run.append(turn, task) { return }
+    @add_outside_chunk(turn, task)
   } else {
-    @add_again(ticket, micros)
+    @add_again(turn, task)
   }
 }
 
 // Removes the ticket that has this turn, if there is one.
-pub inline fn TicketQueue.remove(edit self, number: Int, since: Span) {
-  if number > @last_number { return }
-  @removals.push((since.micros(), number))
-  @others_since = min(@others_since, since.micros())
+pub inline fn TicketQueue.remove(edit self, turn: Turn) {
+  if turn.number > @last_number { return }
+  @removals.push(turn)
+  @others_since = min(@others_since, turn.since)
   if @removals.size == max_removals { @finish_removals() }
 }
 
@@ -115,15 +121,15 @@ pub inline fn TicketQueue.later_slot(self) -> u32? {
   (try run.middle.first()).slot_at(run.front.live.trailing_zeros())
 }
 
-fn TicketQueue.add_outside_chunk(edit self, ticket: Ticket, since: Micros) {
-  index = Int(since < @runs[0].last_since)
+fn TicketQueue.add_outside_chunk(edit self, turn: Turn, task: TaskId) {
+  index = Int(turn.since < @runs[0].last_since)
   edit run = @runs[index]
-  if index != @leader or run.front.live == 0 or since < run.last_since {
-    @others_since = min(@others_since, since)
+  if index != @leader or run.front.live == 0 or turn.since < run.last_since {
+    @others_since = min(@others_since, turn.since)
   }
 
-  if since < run.last_since {
-    _ = @strays.put((since, ticket.number), ticket.task)
+  if turn.since < run.last_since {
+    _ = @strays.put(turn, task)
     return
   }
 
@@ -135,31 +141,29 @@ fn TicketQueue.add_outside_chunk(edit self, ticket: Ticket, since: Micros) {
   }
 
   if run.back.entries is none { run.back.entries = Box.of(Entries {}) }
-  (run.back.since, run.back.number, run.back_used) = (since, ticket.number, 0)
-  if not run.append(ticket, since) { panic("a new chunk has room for its first ticket") }
+  (run.back.since, run.back.number, run.back_used) = (turn.since, turn.number, 0)
+  if not run.append(turn, task) { panic("a new chunk has room for its first ticket") }
 }
 
 // A kernel's numbers only rise, but a policy that wraps another may queue an old ticket.
-fn TicketQueue.add_again(edit self, ticket: Ticket, since: Micros) {
+fn TicketQueue.add_again(edit self, turn: Turn, task: TaskId) {
   @finish_removals()
-  @remove_turn(since, ticket.number)
-  @others_since = min(@others_since, since)
-  _ = @strays.put((since, ticket.number), ticket.task)
+  @remove_turn(turn)
+  @others_since = min(@others_since, turn.since)
+  _ = @strays.put(turn, task)
 }
 
 fn TicketQueue.finish_removals(edit self) {
   var guesses = [0; max_removals]
-  for index, (since, number) in @removals {
-    run = @runs[@likely_run(since)]
-    guesses[index] = run.middle_position(number)
+  for index, turn in @removals {
+    run = @runs[@likely_run(turn.since)]
+    guesses[index] = run.middle_position(turn.number)
     if run.middle.get(guesses[index]) is some(chunk) { chunk.prefetch_turns() }
   }
 
   for index in 0..@removals.size {
-    (since, number) = @removals[index]
-    if not @remove_from_middle(@likely_run(since), guesses[index], since, number) {
-      @remove_turn(since, number)
-    }
+    turn = @removals[index]
+    if not @remove_from_middle(@likely_run(turn.since), guesses[index], turn) { @remove_turn(turn) }
   }
 
   @removals.clear()
@@ -167,29 +171,23 @@ fn TicketQueue.finish_removals(edit self) {
 
 inline fn TicketQueue.likely_run(self, since: Int) -> Size { Int(since <= @runs[1].last_since) }
 
-fn TicketQueue.remove_turn(edit self, since: Micros, number: Int) {
-  likely = @likely_run(since)
+fn TicketQueue.remove_turn(edit self, turn: Turn) {
+  likely = @likely_run(turn.since)
   for index in [likely, 1 - likely] {
-    if @runs[index].front.remove(since, number) or @runs[index].back.remove(since, number) {
+    if @runs[index].front.remove(turn) or @runs[index].back.remove(turn) {
       @stored -= 1
       return
     }
 
-    if @remove_from_middle(index, @runs[index].middle_position(number), since, number) { return }
+    if @remove_from_middle(index, @runs[index].middle_position(turn.number), turn) { return }
   }
 
-  if @strays.remove((since, number)) is not none { @stored -= 1 }
+  if @strays.remove(turn) is not none { @stored -= 1 }
 }
 
-inline fn TicketQueue.remove_from_middle(
-  edit self,
-  run: Size,
-  at: Size,
-  since: Micros,
-  number: Int,
-) -> Bool {
+inline fn TicketQueue.remove_from_middle(edit self, run: Size, at: Size, turn: Turn) -> Bool {
   edit chunk = @runs[run].middle.get(at) else return false
-  if not chunk.remove(since, number) { return false }
+  if not chunk.remove(turn) { return false }
   @stored -= 1
   if chunk.live.count_ones() < min_chunk_tickets {
     @others_since = min(@others_since, chunk.since)
@@ -207,24 +205,24 @@ fn TicketQueue.pop_from_any(edit self) -> Ticket {
   turns = [@runs[0].first_turn(), @runs[1].first_turn()]
   stray = @strays.first()?.key else no_turn
   @leader = Int(turns[1] < turns[0])
-  @others_since = min(turns[1 - @leader].0, stray.0)
+  @others_since = min(turns[1 - @leader].since, stray.since)
   if turns[@leader] < stray { return @runs[@leader].pop() }
 
   first = @strays.pop_first() else panic("a ticket that's in neither run is a stray")
-  Ticket { number: first.key.1, task: first.value }
+  Ticket { number: first.key.number, task: first.value }
 }
 
 // Returns false if the ticket is out of order, or needs a new chunk.
-inline fn Run.append(edit self, ticket: Ticket, since: Micros) -> Bool {
+inline fn Run.append(edit self, turn: Turn, task: TaskId) -> Bool {
   at = @back_used
-  if at >= chunk_size or since < @last_since { return false }
-  turn = @back.pack(since, ticket.number) else return false
+  if at >= chunk_size or turn.since < @last_since { return false }
+  packed = @back.pack(turn) else return false
   edit entries = @back.entries else return false
-  entries.turns[at] = turn
-  entries.tasks[at] = ticket.task
+  entries.turns[at] = packed
+  entries.tasks[at] = task
   @back.live |= u32(1) << at
   @back_used = at + 1
-  @last_since = since
+  @last_since = turn.since
   true
 }
 
@@ -266,9 +264,9 @@ fn Run.advance(edit self) {
 }
 
 // Returns none if the offsets don't fit.
-inline fn Chunk.pack(self, since: Micros, number: Int) -> u64? {
-  since_offset = try u32.of(since - @since)
-  number_offset = try u32.of(try number.checked_sub(@number))
+inline fn Chunk.pack(self, turn: Turn) -> u64? {
+  since_offset = try u32.of(turn.since - @since)
+  number_offset = try u32.of(try turn.number.checked_sub(@number))
   (u64(since_offset) << 32) | u64(number_offset)
 }
 
@@ -284,7 +282,7 @@ inline fn Chunk.first_number(self) -> Int {
   @number + Int(@filled_entries().turns[@live.trailing_zeros()] & 0xffff_ffff)
 }
 
-inline fn Chunk.first_turn(self) -> Turn { (@first_since(), @first_number()) }
+inline fn Chunk.first_turn(self) -> Turn { Turn { since: @first_since(), number: @first_number() } }
 
 inline fn Chunk.slot_at(self, at: Int) -> u32? { (try @entries).tasks.get(at)?.slot }
 
@@ -294,9 +292,9 @@ inline fn Chunk.pop(edit self) -> Ticket {
   ticket
 }
 
-simd fn Chunk.remove(edit self, since: Micros, number: Int) -> Bool {
+simd fn Chunk.remove(edit self, turn: Turn) -> Bool {
   entries = @entries else return false
-  wanted = @pack(since, number) else return false
+  wanted = @pack(turn) else return false
   var found: u32 = 0
   for at in 0..chunk_size {
     found |= if entries.turns[at] == wanted { u32(1) << at } else { 0 }

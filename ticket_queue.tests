@@ -12,13 +12,13 @@ type Pair {
 
 fn Pair.add(edit self, since: Duration, number: Int) {
   ticket = Ticket { number, task: TaskId { slot: u32(@added.size), number: -@added.size } }
-  @queue.add(ticket, since)
+  @queue.add(Turn(ticket, since), ticket.task)
   _ = @model.put((since, number), ticket)
   @added.push((since, number))
 }
 
 fn Pair.remove(edit self, since: Duration, number: Int) {
-  @queue.remove(number, since)
+  @queue.remove(Turn { since: since.micros(), number })
   _ = @model.remove((since, number))
 }
 
