@@ -26,7 +26,7 @@ pub fn ChangeTimes.new() -> ChangeTimes { ChangeTimes {} }
 // This doesn't move a ticket that's queued already.
 pub fn ChangeTimes.add_notice(edit self, ticket: Ticket, at: Span) {
   slot = ticket.task.slot
-  if @for_enqueue.get(slot) is some(some(kept)) and kept.number > ticket.number { return }
+  if @newest_notice(slot) is some(kept) and kept.number > ticket.number { return }
   @for_enqueue.set(slot, Notice { number: ticket.number, at }, blank: none)
   @last_noticed = max(@last_noticed, ticket.number)
 }
@@ -45,6 +45,10 @@ pub inline fn ChangeTimes.leave_queue(edit self, ticket: Ticket) -> Span? {
 
 inline fn ChangeTimes.time_of_notice(self, ticket: Ticket) -> Span? {
   if ticket.number > @last_noticed { return none }
-  some(some(notice)) = @for_enqueue.get(ticket.task.slot) else return none
+  notice = try @newest_notice(ticket.task.slot)
   if notice.number == ticket.number { notice.at } else { none }
+}
+
+inline fn ChangeTimes.newest_notice(self, slot: u32) -> Notice? {
+  if @for_enqueue.has(slot) { @for_enqueue.at(slot) } else { none }
 }

@@ -7,15 +7,20 @@ pub type SlotTable<T: Plain> { pub readonly pages: List<List<T>> = [] }
 
 pub fn SlotTable.new() -> SlotTable<T> { SlotTable {} }
 
-// What a slot holds. Claims use this and not `get`, so that they check `get` too.
+// What a slot holds. Claims use this and not `at`, so that they check `at` too.
 pub spec fn SlotTable.value_of(self, slot: u32) -> T? {
   (try @pages.get(slot / page_size)).get(slot % page_size)
 }
 
-// For a slot that has never been set, this returns either none or a blank.
-pub inline fn SlotTable.get(self, slot: u32) -> T? {
+// Whether a slot holds anything, even a blank.
+pub inline fn SlotTable.has(self, slot: u32) -> Bool {
   (page, offset) = position(slot)
-  (try @pages.get(page)).get(offset)
+  page < @pages.size and offset < @pages[page].size
+}
+
+pub inline fn SlotTable.at(self, slot: u32) -> T {
+  (page, offset) = position(slot)
+  @pages[page][offset]
 }
 
 // `blank` fills any gap that this leaves in the slot's page.

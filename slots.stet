@@ -78,7 +78,7 @@ inline fn Slots.set_core(edit self, slot: u32, core: Size) {
 inline fn Slots.priority(self, slot: u32) -> Int {
   priority = @all[slot].priority
   if priority != wide_priority { return priority }
-  @wide_priorities.get(slot) else panic("a wide priority is in the table")
+  @wide_priorities.at(slot)
 }
 
 inline fn Slots.set_priority(edit self, slot: u32, priority: Int) {

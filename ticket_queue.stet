@@ -22,7 +22,7 @@ type Number = Int where it >= 0
 type RunIndex = Int where 0 <= it <= 1
 
 // A ticket's place in the order: when its task began to wait, in microseconds, and then its number.
-pub data Turn { since: Int where 0 <= it <= max_micros + 1, number: Int }
+pub data Turn { since: Micros, number: Int }
 
 Turn is Ordered
 
@@ -30,8 +30,7 @@ pub inline fn Turn.new(ticket: Ticket, since: Span) -> Turn {
   Turn { since: since.micros(), number: ticket.number }
 }
 
-// This comes after every real turn, since it's one past the last of the Micros. An optional in its
-// place would add a quarter to the work of `pop_from_any`.
+// This comes after every real turn. An optional in its place would slow `pop_from_any` down.
 const no_turn = Turn { since: max_micros + 1, number: 0 }
 
 // The turns are apart from the tasks, so that a search for one reads little memory.
