@@ -2,11 +2,13 @@
 // anywhere else, so the list is never empty.
 
 import ./bits { all_bits }
-import ./growth { push_smoothly }
+import ./growth { Measured, push_smoothly }
 
 // `live` is for the line to use. It's here so that one fetch gets all that's known of a block.
 // `rank` counts the blocks that were added before this one, so it gives their order.
 pub data Links { live: u32 = all_bits, previous: u32 = 0, next: u32 = 0, rank: Int = 0 }
+
+Links is Measured { byte_size = 24 }
 
 pub type Blocks {
   pub readonly links: List<Links> = [Links {}],
@@ -86,7 +88,7 @@ pub inline fn Blocks.add(edit self) {
       @is_listed.with_item_at(block, true)
     }
   )
-  if block == @links.size { push_smoothly(edit @links, Links {}, item_bytes: 24) }
+  if block == @links.size { push_smoothly(edit @links, Links {}) }
   @links[block] = Links { previous: @back, rank: @links[@back].rank + 1 }
   @links[@back].next = block
   @back = block

@@ -7,7 +7,7 @@ pub module
 part tasks, slots, policy, checks, dispatch, handover, watch, waits, waits_proved, scorecards, terms
 
 import ./durations { Micros, longest_duration, max_micros }
-import ./growth { push_smoothly }
+import ./growth { Measured, push_smoothly }
 import ./slot_table { SlotTable }
 import ./wait_line { Place, WaitLine, block_size }
 
@@ -244,7 +244,7 @@ pub fn Kernel.exit<P: Policy>(edit self, id: TaskId, edit installed: Installed<P
   slot = @slot_of(id)
   @suspend(slot, edit installed)
   @slots.all[slot].state = exited
-  push_smoothly(edit @vacant, slot, item_bytes: 4)
+  push_smoothly(edit @vacant, slot)
 }
 
 // Gives a task a new priority. If the policy in charge has the task, its ticket is withdrawn, and

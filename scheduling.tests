@@ -1,3 +1,4 @@
+import ./growth { has_stated_size }
 import ./tests/helpers { on_cores }
 import ./tests/puppet { Puppet }
 
@@ -64,6 +65,8 @@ test "a policy is shown each task as it is at that moment" {
     ("withdraw", Task { id, priority, core: 1, since: 3ms, cpu_time: 2ms }),
   ]
 }
+
+test "a slot has the size that it says" { expect has_stated_size(Slot { number: 1, since: 0s }) }
 
 test "a task keeps its priority, whatever its slot held before" {
   var kernel = Kernel(Options { core_count: 1, wait_limit: 1s })

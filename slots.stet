@@ -30,6 +30,8 @@ type Slot {
   state: State = blocked,
 }
 
+Slot is Measured { byte_size = 40 }
+
 inline fn Slot.is_waiting(self) -> Bool { @state < running }
 
 type Slots {

@@ -71,8 +71,8 @@ inline fn Kernel.add_task(edit self, priority: Int) -> u32 fails Error {
   if slot < @slots.all.size {
     @slots.all[slot] = added
   } else {
-    push_smoothly(edit @slots.all, added, item_bytes: 40)
-    if @cores.size > wide_core { push_smoothly(edit @slots.wide_cores, 0, item_bytes: 8) }
+    push_smoothly(edit @slots.all, added)
+    if @cores.size > wide_core { push_smoothly(edit @slots.wide_cores, 0) }
   }
 
   @slots.set_core(slot, core)

@@ -255,9 +255,7 @@ fn WaitLine.look_ahead(self, block: u32, visit: fn(u32)) {
 
 fn add_block(edit blocks: Blocks, edit slots: List<[u32; block_size]>) {
   blocks.add()
-  if blocks.back == slots.size {
-    push_smoothly(edit slots, [0; block_size], item_bytes: 4 * block_size)
-  }
+  if blocks.back == slots.size { push_smoothly(edit slots, [0; block_size]) }
 }
 
 fn remove_block(edit blocks: Blocks, edit cursor: Cursor, block: u32) {
