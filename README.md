@@ -144,7 +144,7 @@ bench/main.stet keeps 64 cores busy, with batches of 256. These are its times on
 A policy with many tasks runs faster if it implements `slot_to_prefetch`, which is optional. `StrictPriority` is fastest with up to 64 different priorities, and keeps any others in a sorted map. Both supplied policies can pause for longer when many tasks leave the middle of one long queue: up to about 0.1 ms with 100,000 in it, and 0.7 ms with 1,000,000.
 
 ## What's proved
-These rules are about the kernel. They hold for every call that returns, under a policy whose answers could be anything. The claims are on `Kernel` and its calls, in the terms of terms.stet, and a few more are in proved.stet and waits_proved.stet. A program that imports the package proves some of them again for its own policies, which takes about half a minute the first time.
+These rules are about the kernel. They hold for every call that returns, under a policy whose answers could be anything. The claims are on `Kernel` and its calls, in the words of vocabulary.stet, and a few more are in proved.stet and waits_proved.stet. A program that imports the package proves some of them again for its own policies, which takes about half a minute the first time.
 
 **No task is lost or run twice.**
 - Every runnable task is on one core, or with the policy in charge, or with the built-in policy. A task counts as running on a core exactly when that core is running it.

@@ -92,11 +92,3 @@ fn Kernel.refuse<P: Policy>(edit self, core: Size, fault: Fault, edit installed:
   @scorebook.current.refusals.add(fault)
   give_refusal(edit installed, refusal)
 }
-
-spec fn Kernel.is_valid_choice(self, core: Size, choice: Choice) -> Bool {
-  match choice {
-    :idle => true
-    :steal(ticket) => @status(ticket.task) == :with_policy(ticket)
-    :run(ticket) => @status(ticket.task) == :with_policy(ticket) and @queued_on(ticket.task) == core
-  }
-}

@@ -203,37 +203,3 @@ inline fn Kernel.start_longest_waiter(edit self, core: Size) {
   slot = @line.pop_first(later => @slots.all.prefetch(later)) else panic("a task is waiting")
   start(edit @slots, slot, edit @cores, core, @now, @line, edit @scorebook)
 }
-
-// Whether every core but this one is running what it was before.
-spec fn Kernel.keeps_other_cores(self, before: Kernel, core: Size) -> Bool {
-  @cores.size == before.cores.size and every other in 0..@cores.size {
-    other == core or @cores[other].running == before.cores[other].running
-  }
-}
-
-// What a tick's preemptions may do to each task.
-spec fn Kernel.has_only_preempted(self, before: Kernel) -> Bool {
-  every id: TaskId {
-    @keeps(before, id) or (before.has_had_time(id) and @has_just_queued(id))
-  }
-}
-
-// What filling idle cores may do to each task.
-spec fn Kernel.has_only_started(self, before: Kernel) -> Bool {
-  every id: TaskId {
-    @keeps(before, id)
-      or (before.waiting_since(id) is not none
-        and @running_since(id) == @now
-        and @latest_ticket(id) == before.latest_ticket(id))
-  }
-}
-
-// Whether each task that has started was the built-in policy's, or was validly chosen for its core.
-spec fn Kernel.has_only_run_chosen(self, before: Kernel) -> Bool {
-  every id: TaskId {
-    if @status(id) is :running(core) and before.status(id) is :with_policy(ticket) {
-      ask_to_pick(core: core) returned :steal(ticket)
-        or (ask_to_pick(core: core) returned :run(ticket) and before.queued_on(id) == core)
-    }
-  }
-}

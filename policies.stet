@@ -22,9 +22,10 @@ pub type RoundRobin {
   lengths: Heap<Length> = Heap(),
 }
 
-type Length { core: Size, queued: Size }
+// A core's queue has at most this many tickets.
+type Length { core: Size, at_most: Size }
 
-fn is_longer(a: Length, b: Length) -> Bool { (a.queued, b.core) > (b.queued, a.core) }
+fn is_longer(a: Length, b: Length) -> Bool { (a.at_most, b.core) > (b.at_most, a.core) }
 
 pub fn RoundRobin.new(time_slice: Duration) -> RoundRobin { RoundRobin { time_slice } }
 
@@ -73,16 +74,16 @@ fn RoundRobin.busiest(edit self) -> Size {
     // queues, only the first core's can be the answer.
     for core, queue in @queues {
       if queue.stored > 0 or core == 0 {
-        @lengths.push(Length { core, queued: queue.stored }, is_longer)
+        @lengths.push(Length { core, at_most: queue.stored }, is_longer)
       }
     }
   }
 
   loop {
-    Length { core, queued } = @lengths.peek() else panic("a kernel has a core")
+    Length { core, at_most } = @lengths.peek() else panic("a kernel has a core")
     count = @queues[core].count()
-    if queued == count { return core }
-    @lengths.replace_first(Length { core, queued: count }, is_longer)
+    if at_most == count { return core }
+    @lengths.replace_first(Length { core, at_most: count }, is_longer)
   }
 }
 

@@ -120,7 +120,8 @@ pub fn Kernel.install_built_in(edit self) -> Installed<NoPolicy> {
   @install(NoPolicy {})
 }
 
-// Stands in for the built-in policy, which is part of the kernel. It's never asked anything.
+// Stands in for the built-in policy, which is part of the kernel. The kernel never asks it
+// anything, but a policy that wraps it does, and then it drops every ticket and runs nothing.
 pub type NoPolicy {}
 
 pub NoPolicy is Policy {

@@ -4,7 +4,8 @@
 
 pub module
 
-part tasks, slots, policy, checks, dispatch, handover, watch, waits, waits_proved, scorecards, terms
+part tasks, slots, policy, checks, dispatch, handover, watch, waits, scorecards
+part vocabulary, waits_proved
 
 import ./durations { Micros, longest_duration, max_micros }
 import ./growth { Measured, push_smoothly }
