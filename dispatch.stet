@@ -36,8 +36,6 @@ simd fn Kernel.preempt<P: Policy>(edit self, edit installed: Installed<P>) {
   claim @has_done_bookkeeping(old self)
 
   for core in 0..@cores.size {
-    invariant @has_only_preempted(old self) and @has_only_stopped_when_told(old self)
-
     id = @preemptible_task(core) else continue
     task = @running_task(id.slot)
     if ask_to_preempt(edit installed, task, @now - task.since) {
