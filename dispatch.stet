@@ -19,6 +19,7 @@ fn Kernel.schedule<P: Policy>(edit self, edit installed: Installed<P>) {
     every id: TaskId { @status(id) != :with_built_in }
   }
 
+  claim @has_kept_score(old self)
   claim @has_done_bookkeeping(old self)
 
   @hand_over_batch(edit installed)
@@ -33,6 +34,7 @@ simd fn Kernel.preempt<P: Policy>(edit self, edit installed: Installed<P>) {
   require @in_charge is not none
   claim @has_only_preempted(old self) and @has_only_stopped_when_told(old self)
   claim @line.passed == old @line.passed
+  claim @has_kept_score(old self)
   claim @has_done_bookkeeping(old self)
 
   for core in 0..@cores.size {
@@ -59,6 +61,7 @@ inline fn Kernel.requeue<P: Policy>(
 ) {
   proved require @in_charge is not none and @cores.get(core)?.running == id
   claim @has_just_queued(id) and @keeps_all_but(old self, id)
+  claim @has_kept_score(old self)
   claim @has_done_bookkeeping(old self)
 
   @stop(id.slot, core)
@@ -74,6 +77,7 @@ simd fn Kernel.fill_idle_cores<P: Policy>(edit self, edit installed: Installed<P
   claim @has_started_backlog_in_order(old self)
   claim every core in 0..@cores.size { @has_asked_for(core) }
   claim @backlog <= old @backlog and (@backlog == 0 or not @has_idle_core())
+  claim @has_kept_score(old self)
   claim @has_done_bookkeeping(old self)
   claim @has_only_started(old self)
 
@@ -118,6 +122,7 @@ inline fn Kernel.fill<P: Policy>(edit self, core: Size, edit installed: Installe
   claim @backlog <= old @backlog and (@backlog == 0 or @cores[core].running is not none)
   claim @keeps_other_cores(old self, core)
   claim @line.passed >= old @line.passed - 1
+  claim @has_kept_score(old self)
   claim @has_done_bookkeeping(old self)
 
   choice = ask_to_pick(edit installed, core, @cores)

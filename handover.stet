@@ -34,6 +34,7 @@ pub fn Kernel.hand_over<P: Policy>(edit self, edit installed: Installed<P>) fail
 simd fn Kernel.hand_over_batch<P: Policy>(edit self, edit installed: Installed<P>) {
   claim @has_handed_over(old self, min(@full_batch(), old @backlog))
   claim @backlog == 0 or @line.passed >= @cores.size
+  claim @has_kept_score(old self)
   claim @has_done_bookkeeping(old self)
 
   // Every core may pick in one tick. With fewer tasks than that, the policy would run out of long
@@ -94,6 +95,7 @@ inline fn Kernel.offer<P: Policy>(edit self, slot: u32, edit installed: Installe
   claim @status(@slots.id(slot)) == (old self).status(@slots.id(slot))
     and @slots.all[slot].ticket == (old @slots).all[slot].ticket
     and @slots.all[slot].since == (old @slots).all[slot].since
+  claim @has_kept_score(old self)
   claim @has_kept_records(old self)
 
   // The ticket was issued before this call, so these take the place of `has_given_tickets`.

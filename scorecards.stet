@@ -148,7 +148,7 @@ pub fn Kernel.card_for(self, id: PolicyId) -> Scorecard? {
 // Finishes the current card, and starts one for the policy that has just been put in charge.
 fn Kernel.begin_term(edit self, install_id: PolicyId?, fallback: Starvation?) {
   claim @terms_since(old self) == 1 and @keeps_finished_cards(old self)
-  claim @has_counted_turns(old self) and @has_counted_refusals(old self)
+  claim @has_kept_score(old self)
   claim if @card_of(old @scorebook.current.term) is some(card) {
     card.ended == @now and card.adds_up(@now, @options.core_count)
   }

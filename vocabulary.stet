@@ -371,18 +371,20 @@ spec fn Kernel.has_only_abandoned(self, before: Kernel, id: TaskId) -> Bool {
     and Scorecard { ..@scorebook.current, abandoned: earlier.abandoned } == earlier
 }
 
-// What each step of a tick under a policy has to do, besides its own job.
+// Each step of a tick under a policy claims this and `has_done_bookkeeping`, besides its own job.
+// Keep them on two lines, since as one claim they leave the proof of `tick` at its search's limit.
+spec fn Kernel.has_kept_score(self, before: Kernel) -> Bool {
+  @has_counted_turns(before) and @has_counted_refusals(before)
+}
+
+// Whether the report is up to date, and so is all that the policy has been told.
 spec fn Kernel.has_done_bookkeeping(self, before: Kernel) -> Bool {
   @has_kept_records(before) and @has_given_tickets(before)
 }
 
-// Whether turns and refusals have been counted and reported, and priorities kept and shown.
+// Whether refusals have been reported, and priorities kept and shown.
 spec fn Kernel.has_kept_records(self, before: Kernel) -> Bool {
-  @has_counted_turns(before)
-    and @has_counted_refusals(before)
-    and @has_reported_refusals(before)
-    and @keeps_priorities(before)
-    and @has_shown_priorities(before)
+  @has_reported_refusals(before) and @keeps_priorities(before) and @has_shown_priorities(before)
 }
 
 // Whether the policy has been given each ticket that was issued, once.

@@ -41,7 +41,7 @@ fn Kernel.watch(edit self) -> Starvation? {
   }
 
   claim identical(@slots, old @slots) and @has_idle_core() == (old self).has_idle_core()
-  claim @has_counted_turns(old self) and @has_counted_refusals(old self)
+  claim @has_kept_score(old self)
   claim @keeps_finished_cards(old self)
   claim @terms_since(old self) == Int(@in_charge != old @in_charge)
 
